@@ -1,0 +1,14 @@
+# Notes
+
+## Open questions
+- **Height above what?** The spec gives no terrain. So the map's contours are elevations, on the same datum as the runway ends, and each obstacle states its own ground elevation. Its allowed height is measured from that ground.
+- **Is an obstacle judged before or after rounding?** After, which is the safer reading. Under a surface 20.6 above its ground, 20 is allowed, so a crane of 20.3 is too tall by 0.3.
+- **Does a crane's jib count?** The spec gives an obstacle no width, so it's one point. To check a jib's swing, list points on it as obstacles too.
+
+## Rules that must always hold
+1. Where surfaces overlap, the lowest one governs, and it's the one that's named.
+2. An allowed height is a whole number, rounded down and never up.
+3. Nothing that pokes through any surface is called clear, and taking the stated amount off an obstacle that's too tall makes it clear.
+4. Every obstacle is reported exactly once: clear, too tall by a stated amount, or outside all the surfaces.
+5. The map and the side views show the same limits that the report uses, to scale.
+6. A mistake in the airfield's file is refused with its place, and never guessed at. That file is never overwritten.
