@@ -1,0 +1,79 @@
+// Decides which surface governs an obstacle, and whether the obstacle fits under it. This is all in
+// whole numbers, so that the rules can be proved.
+import ./measures { Amount, Elevation, Length, Level, millionths }
+
+pub data Limit {
+  surface: Size,  // its position in the airfield's list
+  level: Level,
+  allowed: Int,  // in whole units above the ground, and negative if the ground itself is too high
+}
+
+pub type Verdict = clear(Limit) | too_tall(Limit, excess: Amount) | outside
+
+pub fn Verdict.limit(self) -> Limit? {
+  match self {
+    :clear(limit) | :too_tall(limit, _) => limit
+    :outside => none
+  }
+}
+
+// Whether something that stands `thousandths` high on this ground pokes through no surface.
+spec fn fits(levels: [Level?], ground: Elevation, thousandths: Int) -> Bool {
+  every level in levels {
+    if level is some(overhead) { (ground.units + thousandths) * 1000 <= overhead }
+  }
+}
+
+// Whether this surface is overhead, no other is lower, and none that's listed earlier is as low.
+spec fn governs(levels: [Level?], surface: Int, level: Int) -> Bool {
+  0 <= surface < levels.size
+    and levels[surface] is some(own)
+    and own == level
+    and every other in 0..levels.size {
+      if levels[other] is some(rival) { level < rival or (level == rival and surface <= other) }
+    }
+}
+
+// `levels` has an entry for each surface, which is none if that surface isn't overhead.
+pub fn lowest(levels: [Level?]) -> (Size, Level)? {
+  claim (result is none) == every level in levels { level is none }
+  claim if result is some((surface, level)) { governs(levels, surface, level) }
+
+  var best: (Size, Level)? = none
+  for surface, overhead in levels {
+    level = overhead else continue
+    if best is some((_, least)) and least <= level { continue }
+    best = (surface, level)
+  }
+
+  best
+}
+
+pub fn judge(levels: [Level?], ground: Elevation, height: Length) -> Verdict {
+  claim (result is :outside) == every level in levels { level is none }
+  claim if result.limit() is some(limit) { governs(levels, limit.surface, limit.level) }
+
+  // The allowed height is the greatest whole number that fits.
+  claim if result.limit() is some(limit) {
+    fits(levels, ground, limit.allowed * 1000)
+      and not fits(levels, ground, (limit.allowed + 1) * 1000)
+  }
+
+  claim if result is :clear(limit) { height.units <= limit.allowed * 1000 }
+  claim if result is :too_tall(limit, excess) {
+    excess > 0 and height.units - excess.units == limit.allowed * 1000
+  }
+
+  // The harm: nothing that's let through, as it is or once it's cut down, pokes through a surface.
+  claim if result is :too_tall(_, excess) {
+    fits(levels, ground, height.units - excess.units)
+  } else {
+    fits(levels, ground, height.units)
+  }
+
+  (surface, level) = lowest(levels) else return :outside
+  allowed = (level - ground.units * 1000).floor_div(millionths)
+  limit = Limit { surface, level, allowed }
+  excess = Amount.units(height.units - allowed * 1000)
+  if excess > 0 { :too_tall(limit, excess) } else { :clear(limit) }
+}
