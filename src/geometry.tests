@@ -1,0 +1,24 @@
+fn at(x: F64, y: F64) -> Point { Point { x, y } }
+
+const square = [at(0.0, 0.0), at(4.0, 0.0), at(4.0, 4.0), at(0.0, 4.0)]
+const east = Plane.past(at(0.0, 0.0), at(1.0, 0.0))
+
+test "clipping keeps the side on which the bound isn't negative" {
+  expect clip(square, east.raised(-1.0)) == [at(1.0, 0.0), at(4.0, 0.0), at(4.0, 4.0), at(1.0, 4.0)]
+  expect clip(square, east) == square
+  expect clip(square, east.raised(-5.0)).is_empty()
+  expect east.range(square) == (0.0, 4.0)
+}
+
+test "the nearest point of a segment is never past its ends" {
+  segment = edge(square, 0)
+  expect segment.nearest(at(1.0, 9.0)) == at(1.0, 0.0)
+  expect segment.distance(at(7.0, 4.0)) == 5.0
+  expect Segment { from: at(0.0, 0.0), to: at(0.0, 0.0) }.distance(at(3.0, 4.0)) == 5.0
+}
+
+test "a facet covers its edge, however its bound is scaled" {
+  facet = Facet([east.times(each(0.000_01, 1.0, 100_000.0))], Plane.level(0.0))
+  expect facet.covers(at(-0.000_000_1, 0.0))
+  expect not facet.covers(at(-0.001, 0.0))
+}
