@@ -104,3 +104,22 @@ pub fn Facet.new(bounds: [Plane], elevation: Plane) -> Facet {
 pub fn Facet.covers(self, place: Point) -> Bool {
   @bounds.all(bound => bound.at(place) >= -tolerance)
 }
+
+// An upright rectangle.
+pub data Window { low: Point, high: Point }
+
+pub fn Window.around(points: [Point]) -> Window {
+  require points.size > 0
+
+  var low = points[0], high = points[0]
+  for point in points {
+    low = Point { x: min(low.x, point.x), y: min(low.y, point.y) }
+    high = Point { x: max(high.x, point.x), y: max(high.y, point.y) }
+  }
+
+  Window { low, high }
+}
+
+pub fn Window.has(self, place: Point) -> Bool {
+  @low.x <= place.x <= @high.x and @low.y <= place.y <= @high.y
+}

@@ -1,0 +1,132 @@
+// Surfaces that go by the distance from the runways: a level shelf, and the cone around it.
+import ./geometry { Facet, Plane, Point }
+import ./lanes { Rise }
+
+// The smallest convex shape around some points, with its corners counterclockwise. It has just one
+// or two corners if it's a point or a line.
+type Hull { corners: List<Point> } where corners.size > 0
+
+fn Hull.around(points: [Point]) -> Hull {
+  require points.size > 0
+
+  var sorted = points.sorted_by(point => (point.x, point.y))
+  sorted.dedup()
+  if sorted.size == 1 { return Hull { corners: sorted } }
+  Hull { corners: half_hull(sorted) + half_hull(sorted.reversed()) }
+}
+
+// The path from the first point to the last that only turns left, without its last point.
+fn half_hull(sorted: [Point]) -> List<Point> {
+  var path = List<Point>()
+  for point in sorted {
+    while path is [.., before, last] and last.minus(before).cross(point.minus(before)) <= 0.0 {
+      _ = path.pop()
+    }
+
+    path.push(point)
+  }
+
+  _ = path.pop()
+  path
+}
+
+// This is negative inside the hull.
+fn Hull.distance(self, place: Point) -> F64 {
+  var nearest = F64.infinity(), is_left_of_all = true
+  for index in 0..@corners.size {
+    side = geometry.edge(@corners, index)
+    nearest = min(nearest, side.distance(place))
+    if side.to.minus(side.from).cross(place.minus(side.from)) < 0.0 { is_left_of_all = false }
+  }
+
+  // A place in line with a hull that has no width is beside none of its edges, however far away.
+  is_inside = is_left_of_all and geometry.Window.around(@corners).has(place)
+  if is_inside { -nearest } else { nearest }
+}
+
+// A line that touches the hull at a corner.
+data Tangent { corner: Point, outward: Point }
+
+fn Tangent.distance(self) -> Plane { Plane.past(@corner, @outward) }
+
+// On the map, a curve turns by at most this many degrees at a time.
+const curve_step: F64 = 2.0
+
+// Tangents all the way round, counterclockwise. Each straight edge has one.
+fn Hull.tangents(self) -> List<Tangent> {
+  var tangents = List<Tangent>()
+  for index, corner in @corners {
+    (start, turn) = @turn_at(index)
+    steps = (turn.to_degrees() / curve_step).ceil().to_int() else panic("a turn is finite")
+    for step in 0..steps {
+      angle = start + turn * F64(step) / F64(steps)
+      tangents.push(Tangent { corner, outward: Point { x: angle.cos(), y: angle.sin() } })
+    }
+  }
+
+  tangents
+}
+
+// The angle that the edge before a corner faces, and how far the hull turns there.
+fn Hull.turn_at(self, index: Size) -> (F64, F64) {
+  if @corners.size == 1 { return (0.0, F64(360).to_radians()) }
+  arriving = @corners[index].minus(@corners[(index + @corners.size - 1) % @corners.size])
+  leaving = @corners[(index + 1) % @corners.size].minus(@corners[index])
+  ((-arriving.x).atan2(arriving.y), arriving.cross(leaving).abs().atan2(arriving.dot(leaving)))
+}
+
+// A shelf is level, and covers its hull and all that's within `outer` of it. A cone covers the ring
+// from `inner` to `outer`, and has `elevation` at its inner edge.
+pub type Round { hull: Hull, inner: F64, outer: F64, pub readonly elevation: F64, slope: F64 }
+
+pub fn shelf(centres: [Point], radius: F64, elevation: F64) -> Round {
+  Round { hull: Hull.around(centres), inner: 0.0, outer: radius, elevation, slope: 0.0 }
+}
+
+pub fn cone(base: Round, rise: Rise) -> Round {
+  require rise.slope > 0.0, rise.top is not none or rise.width is not none
+
+  to_top = ((rise.top else F64.infinity()) - base.elevation) / rise.slope
+  outer = base.outer + min(to_top, rise.width else F64.infinity())
+  Round { ..base, inner: base.outer, outer, slope: rise.slope }
+}
+
+pub fn Round.is_level(self) -> Bool { @slope == 0.0 }
+
+// This follows the true curve.
+pub fn Round.elevation_at(self, place: Point) -> F64? {
+  distance = @hull.distance(place)
+  if distance > @outer + geometry.tolerance { return none }
+  if @is_level() { return @elevation }
+  if distance < @inner - geometry.tolerance { return none }
+  @elevation + @slope * (distance - @inner)
+}
+
+// Flat pieces for the map. They touch the true curves from outside, so they're never too high.
+pub fn Round.facets(self) -> List<Facet> {
+  tangents = @hull.tangents()
+  if @is_level() {
+    edges = tangents.map(tangent => tangent.distance().negated().raised(@outer))
+    return [Facet(edges, Plane.level(@elevation))]
+  }
+
+  List.filled_by(tangents.size, index => {
+    own = tangents[index]
+    before = tangents[(index + tangents.size - 1) % tangents.size]
+    after = tangents[(index + 1) % tangents.size]
+    past_inner = own.distance().raised(-@inner)
+    edges = [
+      past_inner,
+      own.distance().negated().raised(@outer),
+      seam(before, own),
+      seam(own, after).negated(),
+    ]
+
+    Facet(edges, past_inner.times(@slope).raised(@elevation))
+  })
+}
+
+// The line halfway between two neighbouring tangents' directions. It's positive toward the second.
+fn seam(first: Tangent, second: Tangent) -> Plane {
+  Plane.past(first.corner, first.outward.plus(second.outward).turned_left().unit())
+}

@@ -1,0 +1,64 @@
+import random
+
+fn at(x: F64, y: F64) -> Point { Point { x, y } }
+
+fn over(round: Round, x: F64, y: F64) -> F64? {
+  round.elevation_at(at(x, y)).map(elevation => elevation.round_to(6))
+}
+
+const runway = [at(0.0, 0.0), at(2000.0, 0.0)]
+const crossing = [at(0.0, 0.0), at(2000.0, 0.0), at(1000.0, -1000.0), at(1000.0, 1000.0)]
+const rise = Rise { slope: 0.05, top: 245.0, width: none }
+
+test "a shelf around one runway has round ends and straight sides" {
+  round = shelf(runway, 5000.0, 145.0)
+  expect over(round, 1000.0, 5000.0) == 145.0
+  expect over(round, 1000.0, 5000.001) is none
+  expect over(round, 5000.0, 4000.0) == 145.0
+  expect over(round, 5000.0, 4000.001) is none
+  expect over(round, each(-5000.001, 7000.001), 0.0) is none
+}
+
+test "a shelf around several runways fills the space between them" {
+  round = shelf(crossing, 10.0, 145.0)
+  expect over(round, 600.0, 400.0) == 145.0
+  expect over(round, 400.0, 600.0) is none
+}
+
+test "ends that are nearly in line don't stretch a shelf along that line" (turn: u16) {
+  direction = at(F64(turn).cos(), F64(turn).sin())
+  round = shelf([0.0, 700.0, 1900.0, 3000.0].map(along => direction.times(along)), 100.0, 45.0)
+  expect round.elevation_at(direction.times(3099.0)) == 45.0
+  expect round.elevation_at(direction.times(each(-101.0, 3101.0))) is none
+}
+
+test "a cone rises from its shelf's edge to its top or its width" {
+  base = shelf(runway, 4000.0, 145.0)
+  expect over(cone(base, rise), 1000.0, 3999.999) is none
+  expect over(cone(base, rise), -3000.0, 4000.0) == 195.0
+  expect over(cone(base, rise), 8000.0, 0.0) == 245.0
+  expect over(cone(base, rise), 8000.001, 0.0) is none
+  expect over(cone(base, Rise { ..rise, width: 100.0 }), 6100.001, 0.0) is none
+}
+
+test "a cone around a shelf with no radius leaves the space inside it open" {
+  round = cone(shelf(crossing, 0.0, 145.0), rise)
+  expect over(round, 600.0, 400.0) is none
+  expect over(round, 500.0, 500.0) == 145.0
+}
+
+test "a cone's flat pieces are a little below it, and never above" (seed: u32) {
+  var rng = random.new(seed)
+  centres = List.filled_by(rng.between(1, 6), _ => at(rng.float() * 3000.0, rng.float() * 3000.0))
+  round = cone(shelf(centres, 1000.0, 145.0), rise)
+  facets = round.facets()
+  for _ in 0..50 {
+    place = at(rng.float() * 9000.0 - 3000.0, rng.float() * 9000.0 - 3000.0)
+    elevation = round.elevation_at(place) else continue
+    if elevation < 145.1 { continue }  // The flat pieces begin just outside the inner edge.
+    expect facets.count(facet => facet.covers(place)) == 1
+    expect facets.any(facet => {
+      facet.covers(place) and -0.000_001 <= elevation - facet.elevation.at(place) <= 0.025
+    })
+  }
+}
