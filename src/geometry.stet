@@ -105,6 +105,10 @@ pub fn Facet.covers(self, place: Point) -> Bool {
   @bounds.all(bound => bound.at(place) >= -tolerance)
 }
 
+pub fn Facet.elevation_at(self, place: Point) -> F64? {
+  if @covers(place) { @elevation.at(place) } else { none }
+}
+
 // An upright rectangle.
 pub data Window { low: Point, high: Point }
 

@@ -1,0 +1,77 @@
+// An airfield whose surfaces have been shaped, and what they allow each of its obstacles.
+import ./geometry { Facet, Point, Segment }
+import ./lanes { End }
+import ./measures { Elevation, Length, Level }
+import ./rounds { Round }
+import ./verdicts { Verdict }
+
+pub table Unit | symbol: Str {
+  metres       | "m"
+  feet         | "ft"
+}
+
+pub data Runway { end_names: [Text; 2], ends: [End; 2] }
+
+pub fn Runway.centre_line(self) -> Segment { Segment { from: @ends[0].place, to: @ends[1].place } }
+
+pub type Shape = flat(List<Facet>) | round(Round)
+pub data Surface { name: Text, shape: Shape }
+
+pub fn Surface.facets(self) -> List<Facet> {
+  match @shape {
+    :flat(facets) => facets
+    :round(round) => round.facets()
+  }
+}
+
+// Returns none if the surface isn't over this place.
+pub fn Surface.level_at(self, place: Point) -> Level? {
+  elevation = try match @shape {
+    :flat(facets) => facets.filter_map(facet => facet.elevation_at(place)).min()
+    :round(round) => round.elevation_at(place)
+  }
+
+  // Taking the nearest millionth drops floating-point error, which could otherwise turn an exact 20
+  // into 19.999…, and so into 19.
+  level =
+    (elevation * F64(measures.millionths)).round().to_int() else panic("an elevation is finite")
+  Level.of(level) else panic("the ranges of lengths and slopes limit an elevation")
+}
+
+pub data Obstacle { name: Text, place: Point, ground: Elevation, height: Length }
+
+pub data Airfield {
+  name: Text,
+  unit: Unit,
+
+  // Every place is measured from here, which keeps large grid coordinates from costing precision.
+  origin: Point,
+  runways: List<Runway>,
+  surfaces: List<Surface>,
+  obstacles: List<Obstacle>,
+}
+
+// There's one level for each surface.
+pub fn Airfield.levels_at(self, place: Point) -> List<Level?> {
+  claim result.size == @surfaces.size
+  claim every index, surface in @surfaces { result[index] == surface.level_at(place) }
+
+  @surfaces.map(surface => surface.level_at(place))
+}
+
+pub data Finding { obstacle: Obstacle, verdict: Verdict }
+
+pub fn Airfield.findings(self) -> List<Finding> {
+  // Each obstacle has one finding, in order, which judges it against all the surfaces at its place.
+  claim result.size == @obstacles.size
+  claim every index, obstacle in @obstacles {
+    identical(result[index].obstacle, obstacle)
+      and result[index].verdict
+        == verdicts.judge(@levels_at(obstacle.place), obstacle.ground, obstacle.height)
+  }
+
+  @obstacles.map(obstacle => Finding {
+    obstacle,
+    verdict: verdicts.judge(@levels_at(obstacle.place), obstacle.ground, obstacle.height),
+  })
+}
