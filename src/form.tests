@@ -1,0 +1,35 @@
+const marlow: Str = embed "../examples/marlow.json"
+
+// Why the example is refused once `old_text` has been replaced.
+fn refusal(old_text: Str, new_text: Str) -> Text {
+  _ = json.decode_strict<Form>(marlow.replace(old_text, new_text)) catch e { return "{e}" }
+  "accepted"
+}
+
+test "the example is read" {
+  form = json.decode_strict<Form>(marlow)
+  expect (form.runways.size, form.surfaces.size, form.obstacles.size) == (2, 11, 6)
+}
+
+test "a mistake in an entry is refused with its place" {
+  expect refusal(`"splay": "10%"`, `"spay": "10%"`)
+    == `"surfaces[5]": line 23: spay isn't allowed here. Did you mean splay?`
+  expect refusal(`"1 in 7"`, `"1:7"`)
+    == `"surfaces[7].slope": must be a slope such as "2%" or "1 in 50", from 0% to 1000%`
+  expect refusal(`"1 in 7"`, `"0%"`) == `"surfaces[7].slope": can't be level`
+  expect refusal(`"width": 80`, `"width": 0`) == `"surfaces[1].width": must be more than 0`
+  expect refusal(`"height": 24`, `"height": -24`) == `"obstacles[1].height": must be 0 to 1000000`
+  expect refusal(`"height": 24`, `"height": 24.0001`)
+    == `"obstacles[1].height": must have at most 3 digits after the point`
+  expect refusal(`"ground": 97, `, "") == `"obstacles[1].ground": is needed`
+  expect refusal(`"Hospital crane"`, `" "`) == `"obstacles[2].name": can't be blank`
+  expect refusal(`"Hospital crane"`, `"a\nb"`)
+    == `"obstacles[2].name": can't hold control characters`
+  expect refusal(`, "top": 245`, "") == `"surfaces[10]": needs a top or a width`
+  expect refusal(`"max_width": 1200`, `"max_width": 100`)
+    == `"surfaces[4]": has a max_width that's less than its width`
+  expect refusal(`8400`, `999999`) == `"surfaces[2]": is longer than 1000000`
+  expect refusal(`"x": 432160, "y": 5620405`, `"x": 430000, "y": 5620000`)
+    == `"runways[0]": has both ends in one place`
+  expect refusal(`"metres"`, `"yards"`) == `"unit": must be metres or feet`
+}
