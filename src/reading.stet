@@ -1,0 +1,188 @@
+// Reads an airfield's file, follows the names by which its entries refer to each other, and shapes
+// its surfaces.
+import arrays
+import json
+import unicode
+import ./airfield { Airfield, Obstacle, Runway, Shape, Surface }
+import ./form { Form }
+import ./geometry { Point }
+import ./lanes { Lane, Rise }
+import ./measures { Coordinate, Elevation, float }
+import ./rounds { Round }
+
+pub data Mistake { message: Text }
+
+pub fn read_airfield(source: [u8]) -> Airfield {
+  written = json.decode_strict<Form>(source) catch e { fail Mistake { message: "{e}" } }
+  build(written)
+}
+
+fn build(written: Form) -> Airfield {
+  // Nothing that's listed is dropped, and each obstacle keeps its own figures.
+  claim if succeeds {
+    result.surfaces.size == written.surfaces.size
+      and result.obstacles.size == written.obstacles.size
+      and every index, listed in written.obstacles {
+        result.obstacles[index].name == listed.name
+          and result.obstacles[index].ground == listed.ground
+          and result.obstacles[index].height == listed.height
+      }
+  }
+
+  refuse_repeats("runway", written.runways.map(runway => runway.name))
+  refuse_repeats("runway end", written.runways.flat_map(runway => runway.ends.map(end => end.name)))
+  refuse_repeats("surface", written.surfaces.map(surface => copy surface.name()))
+  refuse_repeats("obstacle", written.obstacles.map(obstacle => obstacle.name))
+
+  var surfaces = List<Surface>()
+  for surface in written.surfaces {
+    shape = shape_of(written, surface) catch e {
+      fail Mistake { message: "surface \"{surface.name()}\": {e.message}" }
+    }
+
+    surfaces.push(Surface { name: surface.name(), shape })
+  }
+
+  first_end = written.runways[0].ends[0]
+  Airfield {
+    name: written.name,
+    unit: written.unit,
+    origin: Point { x: float(first_end.x), y: float(first_end.y) },
+    runways: written.runways.map(runway => Runway {
+      end_names: [runway.ends[0].name, runway.ends[1].name],
+      ends: ends_of(written, runway),
+    }),
+    surfaces,
+    obstacles: written.obstacles.map(listed => Obstacle {
+      name: listed.name,
+      place: place(written, listed.x, listed.y),
+      ground: listed.ground,
+      height: listed.height,
+    }),
+  }
+}
+
+fn refuse_repeats(kind: Str, names: [Text]) {
+  var seen = Set<Text>()
+  for name in names {
+    if not seen.add(unicode.name_key(name)) {
+      fail Mistake { message: "more than one {kind} is named \"{name}\"" }
+    }
+  }
+}
+
+// The origin is taken off before the numbers become floats, so that it's taken off exactly.
+fn place(written: Form, x: Coordinate, y: Coordinate) -> Point {
+  origin = written.runways[0].ends[0]
+  Point { x: float(x - origin.x), y: float(y - origin.y) }
+}
+
+fn ends_of(written: Form, runway: form.Runway) -> [lanes.End; 2] {
+  arrays.map(runway.ends, end => lanes.End {
+    place: place(written, end.x, end.y),
+    elevation: float(end.elevation),
+  })
+}
+
+fn named_runway(written: Form, name: Str) -> [lanes.End; 2] {
+  runway = written.runways.first_where(runway => runway.name == name)
+    else fail Mistake { message: "no runway is named \"{name}\"" }
+  ends_of(written, runway)
+}
+
+// Returns the end with this name, and then the other end of its runway.
+fn named_end(written: Form, name: Str) -> [lanes.End; 2] {
+  for runway in written.runways {
+    [first, second] = ends_of(written, runway)
+    if runway.ends[0].name == name { return [first, second] }
+    if runway.ends[1].name == name { return [second, first] }
+  }
+
+  fail Mistake { message: "no runway end is named \"{name}\"" }
+}
+
+fn named_lane(written: Form, name: Str) -> Lane {
+  match written.surfaces.first_where(surface => surface.name() == name) {
+    some(:strip(strip)) => strip_of(written, strip)
+    some(:ramp(ramp)) => ramp_of(written, ramp)
+    else => fail Mistake { message: "no strip or ramp is named \"{name}\"" }
+  }
+}
+
+fn named_shelf(written: Form, name: Str) -> Round {
+  some(:shelf(shelf)) = written.surfaces.first_where(surface => surface.name() == name)
+    else fail Mistake { message: "no shelf is named \"{name}\"" }
+  shelf_of(written, shelf)
+}
+
+fn shape_of(written: Form, surface: form.Surface) -> Shape {
+  match surface {
+    :strip(strip) => :flat(strip_of(written, strip).facets())
+    :ramp(ramp) => :flat(ramp_of(written, ramp).facets())
+    :shelf(shelf) => :round(shelf_of(written, shelf))
+    :sides(sides) => {
+      var facets = List<geometry.Facet>()
+      for name in sides.of {
+        lane = named_lane(written, name)
+        facets.append(lane.sides(rise_from(name, lane.foot(), sides.slope, sides.top, sides.width)))
+      }
+
+      :flat(facets)
+    }
+    :cone(cone) => {
+      shelf = named_shelf(written, cone.around)
+      rise = rise_from(cone.around, shelf.elevation, cone.slope, cone.top, cone.width)
+      :round(rounds.cone(shelf, rise))
+    }
+  }
+}
+
+fn strip_of(written: Form, strip: form.Strip) -> Lane {
+  [first, second] = named_runway(written, strip.runway)
+  lanes.strip(first, second, float(strip.width), float(strip.beyond_ends))
+}
+
+fn ramp_of(written: Form, ramp: form.Ramp) -> Lane {
+  [end, other] = named_end(written, ramp.end)
+  lanes.ramp(end.place, other.place, lanes.Ramp {
+    offset: float(ramp.offset),
+    elevation: ramp.elevation.map(elevation => float(elevation)) else end.elevation,
+    width: float(ramp.width),
+    splay: ramp.splay.ratio(),
+    max_width: ramp.max_width.map(width => float(width)),
+    sections: ramp.sections.map(section => lanes.Section {
+      length: float(section.length),
+      slope: section.slope.ratio(),
+    }),
+  })
+}
+
+fn shelf_of(written: Form, shelf: form.Shelf) -> Round {
+  var centres = shelf.points.map(spot => place(written, spot.x, spot.y))
+  for name in shelf.runways {
+    [first, second] = named_runway(written, name)
+    beyond = second.place.minus(first.place).unit().times(float(shelf.beyond_ends))
+    centres.extend([first.place.minus(beyond), second.place.plus(beyond)])
+  }
+
+  rounds.shelf(centres, float(shelf.radius), float(shelf.elevation))
+}
+
+// A top that's too low would leave no surface at all, and all that's under it would go unchecked.
+fn rise_from(
+  base: Str,
+  foot: F64,
+  slope: form.Climb,
+  top: Elevation?,
+  width: form.Extent?,
+) -> Rise {
+  if top is some(elevation) and float(elevation) <= foot {
+    fail Mistake { message: "its top must be an elevation above \"{base}\"" }
+  }
+
+  Rise {
+    slope: slope.ratio(),
+    top: top.map(elevation => float(elevation)),
+    width: width.map(extent => float(extent)),
+  }
+}

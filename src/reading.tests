@@ -1,0 +1,49 @@
+const marlow: Str = embed "../examples/marlow.json"
+
+fn refusal(old_text: Str, new_text: Str) -> Text {
+  _ = read_airfield(marlow.replace(old_text, new_text)) catch e { return e.message }
+  "accepted"
+}
+
+test "the example's obstacles get the limits that were worked out by hand" {
+  field = read_airfield(marlow)
+  limits = field.findings().map(finding => match finding.verdict.limit() {
+    some(limit) => "{field.surfaces[limit.surface].name}: {limit.allowed}"
+    none => "outside"
+  })
+
+  expect limits == [
+    "Approach 26: 27",         // 104 + 2% of 1311.4, less 102.5. It ties with the take-off ramp.
+    "Transitional 08/26: 28",  // 97.62 + a seventh of 197.9, less 97
+    "Inner horizontal: 57",    // 145, less 88
+    "Conical: 45",             // 145 + 5% of 1028.9, less 151.2
+    "Approach 08: 182",        // 96 + 60 + 90, less 64
+    "outside",
+  ]
+}
+
+test "a name that leads nowhere is refused" {
+  expect refusal(`"runway": "14/32"`, `"runway": "14"`)
+    == `surface "Strip 14/32": no runway is named "14"`
+  expect refusal(`"end": "14"`, `"end": "15"`)
+    == `surface "Approach 14": no runway end is named "15"`
+  expect refusal(`["Strip 14/32"`, `["Conical"`)
+    == `surface "Transitional 14/32": no strip or ramp is named "Conical"`
+  expect refusal(`"around": "Inner horizontal"`, `"around": "Conical"`)
+    == `surface "Conical": no shelf is named "Conical"`
+}
+
+test "a name that's used twice is refused" {
+  expect refusal("Harbour crane", "hospital crane ")
+    == `more than one obstacle is named "hospital crane "`
+  expect refusal("Take-off 08", "Conical") == `more than one surface is named "Conical"`
+  expect refusal(`"name": "32"`, `"name": "08"`) == `more than one runway end is named "08"`
+  expect refusal(`"name": "14/32"`, `"name": "08/26"`) == `more than one runway is named "08/26"`
+}
+
+test "a top that's given as a height above the base is refused" {
+  expect refusal(`"top": 145`, `"top": 45`)
+    == `surface "Transitional 08/26": its top must be an elevation above "Strip 08/26"`
+  expect refusal(`"top": 245`, `"top": 145`)
+    == `surface "Conical": its top must be an elevation above "Inner horizontal"`
+}
