@@ -1,4 +1,4 @@
-const marlow: Str = embed "../examples/marlow.json"
+import ./samples { marlow }
 
 // Why the example is refused once `old_text` has been replaced.
 fn refusal(old_text: Str, new_text: Str) -> Text {

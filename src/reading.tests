@@ -1,4 +1,6 @@
-const marlow: Str = embed "../examples/marlow.json"
+import random
+import ./model
+import ./samples { marlow }
 
 fn refusal(old_text: Str, new_text: Str) -> Text {
   _ = read_airfield(marlow.replace(old_text, new_text)) catch e { return e.message }
@@ -46,4 +48,24 @@ test "a top that's given as a height above the base is refused" {
     == `surface "Transitional 08/26": its top must be an elevation above "Strip 08/26"`
   expect refusal(`"top": 245`, `"top": 145`)
     == `surface "Conical": its top must be an elevation above "Inner horizontal"`
+}
+
+test "every surface agrees with a plain model, on its edges too" (seed: u32) {
+  var rng = random.new(seed)
+  source = samples.random_airfield(edit rng)
+  written = json.decode<Form>(source)
+  field = read_airfield(source)
+  for _ in 0..100 {
+    // Round steps from a runway's end often land exactly on an edge.
+    end = written.runways[rng.below(written.runways.size)].ends[rng.below(2)]
+    step = [30.0, 50.0, 217.301][rng.below(3)]
+    x = float(end.x) + step * F64(rng.between(-20, 20))
+    y = float(end.y) + step * F64(rng.between(-20, 20))
+    for index, level in field.levels_at(Point { x, y }.minus(field.origin)) {
+      match model.elevation(written, written.surfaces[index], x, y) {
+        some(expected) => expect level is some(found) and F64(found).is_near(expected * 1e6, 0.51)
+        none => expect level is none
+      }
+    }
+  }
 }

@@ -1,0 +1,109 @@
+// A plain model of the surfaces, written from README.md's description of them. It works one place
+// at a time, straight from the file's numbers, and uses none of the program's geometry.
+import ./form { Form }
+import ./measures { Amount }
+
+data Place { x: F64, y: F64 }
+
+// Places on an edge are under the surface.
+const hair: F64 = 0.000_000_1
+
+fn number(amount: Amount) -> F64 { "{amount}".to_float() else panic("it's a number") }
+fn place_of(end: form.End) -> Place { Place { x: number(end.x), y: number(end.y) } }
+fn bearing(from: Place, to: Place) -> F64 { (to.y - from.y).atan2(to.x - from.x) }
+fn gap(from: Place, to: Place) -> F64 { (to.x - from.x).hypot(to.y - from.y) }
+
+// The elevation of a strip or a ramp abreast of a place, and how far the place is beyond its side.
+fn abreast(written: Form, surface: form.Surface, place: Place) -> (F64, F64)? {
+  for runway in written.runways {
+    for index, end in runway.ends {
+      other = runway.ends[1 - index]
+      length = gap(place_of(end), place_of(other))
+      angle = bearing(place_of(end), place) - bearing(place_of(end), place_of(other))
+      inward = gap(place_of(end), place) * angle.cos()
+      aside = (gap(place_of(end), place) * angle.sin()).abs()
+      if surface is :strip(strip) and strip.runway == runway.name {
+        beyond = number(strip.beyond_ends) + hair
+        if not -beyond <= inward <= length + beyond { return none }
+        climb = number(other.elevation - end.elevation) * inward.clamp(0.0, length) / length
+        return (number(end.elevation) + climb, aside - number(strip.width) / 2.0)
+      }
+
+      if surface is :ramp(ramp) and ramp.end == end.name {
+        out = -inward - number(ramp.offset)
+        var elevation = number(ramp.elevation else end.elevation), left = out
+        for section in ramp.sections {
+          elevation += left.clamp(0.0, number(section.length)) * section.slope.ratio()
+          left -= number(section.length)
+        }
+
+        if out < -hair or left > hair { return none }
+        var width = number(ramp.width) + 2.0 * out * ramp.splay.ratio()
+        if ramp.max_width is some(most) { width = min(width, number(most)) }
+        return (elevation, aside - width / 2.0)
+      }
+    }
+  }
+
+  none
+}
+
+// How far a place is outside a band stretched around the shelf's centres, or negative if it's
+// inside. That's how far it's ahead of them all, in the best of the directions that could matter.
+fn beyond_centres(written: Form, shelf: form.Shelf, place: Place) -> F64 {
+  var centres = shelf.points.map(spot => Place { x: number(spot.x), y: number(spot.y) })
+  for runway in written.runways {
+    if not shelf.runways.has(runway.name) { continue }
+    for index, end in runway.ends {
+      out = bearing(place_of(runway.ends[1 - index]), place_of(end))
+      centres.push(Place {
+        x: number(end.x) + number(shelf.beyond_ends) * out.cos(),
+        y: number(end.y) + number(shelf.beyond_ends) * out.sin(),
+      })
+    }
+  }
+
+  var best = -F64.infinity()
+  for centre in centres {
+    square = centres.map(other => bearing(centre, other) + F64(90).to_radians())
+    for angle in square + [bearing(centre, place)] {
+      ahead = centres.map(other => gap(other, place) * (bearing(other, place) - angle).cos())
+      best = max(best, ahead.min() else panic("there are centres"))
+    }
+  }
+
+  best
+}
+
+fn risen(foot: F64, run: F64, slope: F64, top: Amount?, width: Amount?) -> F64? {
+  if run < -hair or (width is some(most) and run > number(most) + hair) { return none }
+  if top is some(most) and foot + run * slope > number(most) + hair { return none }
+  foot + run * slope
+}
+
+pub fn elevation(written: Form, surface: form.Surface, x: F64, y: F64) -> F64? {
+  place = Place { x, y }
+  match surface {
+    :strip(_) | :ramp(_) => {
+      (own, beyond) = try abreast(written, surface, place)
+      if beyond <= hair { own } else { none }
+    }
+    :sides(sides) => written.surfaces
+      .filter_map(base => {
+        if not sides.of.any(name => name == base.name()) { return none }
+        (foot, beyond) = try abreast(written, base, place)
+        risen(foot, beyond, sides.slope.ratio(), sides.top, sides.width)
+      })
+      .min()
+    :shelf(shelf) => {
+      if beyond_centres(written, shelf, place) > number(shelf.radius) + hair { return none }
+      number(shelf.elevation)
+    }
+    :cone(cone) => {
+      some(:shelf(shelf)) = written.surfaces.first_where(base => base.name() == cone.around)
+        else panic("a cone has a shelf")
+      beyond = beyond_centres(written, shelf, place) - number(shelf.radius)
+      risen(number(shelf.elevation), beyond, cone.slope.ratio(), cone.top, cone.width)
+    }
+  }
+}

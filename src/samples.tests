@@ -1,0 +1,68 @@
+// Airfields for the tests of several modules.
+import random { Rng }
+
+pub const marlow: Str = embed "../examples/marlow.json"
+
+// The file of an airfield with up to three runways and every kind of surface. Its numbers are
+// coarse, so that edges often coincide and surfaces often tie.
+pub fn random_airfield(edit rng: Rng) -> Text {
+  var runways = List<Text>(), surfaces = List<Text>(), names = List<Text>()
+  for index in 0..rng.between(1, 3) {
+    x = 500_000 + rng.between(-2, 2) * 500
+    y = 6_000_000 + rng.between(-2, 2) * 500
+    far_x = x + rng.between(-2, 2) * 800
+    far_y = y + rng.between(1, 2) * 600
+    names.push("\"R{index}\"")
+    runways.push("""
+      \{"name": "R{index}", "ends": [
+        \{"name": "A{index}", "x": {x}, "y": {y}, "elevation": {rng.between(-1, 1) * 5}},
+        \{"name": "B{index}", "x": {far_x}, "y": {far_y}, "elevation": {rng.between(-1, 1) * 5}}]}
+      """)
+    surfaces.push("""
+      \{"kind": "strip", "name": "Strip {index}", "runway": "R{index}", "width": 300,
+        "beyond_ends": {rng.between(0, 1) * 60}}
+      """)
+    surfaces.push(random_ramp(edit rng, "In {index}", "A{index}"))
+    surfaces.push(random_ramp(edit rng, "Out {index}", "A{index}"))
+    surfaces.push(random_ramp(edit rng, "Back {index}", "B{index}"))
+    surfaces.push("""
+      \{"kind": "sides", "name": "Sides {index}", "of": ["Strip {index}", "In {index}"],
+        "slope": "1 in {rng.between(5, 7)}", {random_reach(edit rng, 45)}}
+      """)
+  }
+
+  points = pick(edit rng, ["", `{"x": 503000, "y": 6000000}`])
+  surfaces.push("""
+    \{"kind": "shelf", "name": "Shelf", "runways": [{names.join(", ")}], "points": [{points}],
+      "beyond_ends": {rng.between(0, 1) * 60}, "radius": {rng.between(0, 3) * 700}, "elevation": 45}
+    """)
+  surfaces.push("""
+    \{"kind": "cone", "name": "Cone", "around": "Shelf", "slope": "5%", {random_reach(edit rng, 100)}}
+    """)
+  rng.shuffle(edit surfaces)
+  """
+    \{"name": "Random", "unit": "metres", "runways": [{runways.join(", ")}],
+      "surfaces": [{surfaces.join(", ")}]}
+    """
+}
+
+fn pick(edit rng: Rng, choices: [Str]) -> Text { choices[rng.below(choices.size)] }
+
+fn random_ramp(edit rng: Rng, name: Str, end: Str) -> Text {
+  var sections = List<Text>()
+  for _ in 0..rng.between(1, 3) {
+    slope = pick(edit rng, ["0%", "2%", "1 in 50", "3.33%"])
+    sections.push("\{\"length\": {rng.between(1, 4) * 500}, \"slope\": \"{slope}\"}")
+  }
+
+  options = pick(edit rng, ["", `"max_width": 600,`, `"max_width": 300,`, `"elevation": 12.5,`])
+  """
+    \{"kind": "ramp", "name": "{name}", "end": "{end}", "offset": {rng.between(-1, 1) * 60},
+      "width": {rng.between(1, 2) * 150}, "splay": "{rng.between(0, 3) * 5}%", {options}
+      "sections": [{sections.join(", ")}]}
+    """
+}
+
+fn random_reach(edit rng: Rng, top: Int) -> Text {
+  pick(edit rng, ["\"top\": {top}", "\"width\": 400", "\"top\": {top}, \"width\": 250"])
+}
