@@ -1,0 +1,49 @@
+import server/scenarios { CommandResult, run_command, write_file }
+import ./samples { marlow }
+
+fn with_tool(scene: fn()) {
+  scenarios.run(main, autostart: false, files: [("marlow.json", marlow)], scene)
+}
+
+const marlow_report = """
+  1. Depot tower crane: too tall by 11 m. It stands 38 m, and Approach 26 allows 27 m.
+  2. Hangar mobile crane: clear. It stands 24 m, and Transitional 08/26 allows 28 m.
+  3. Hospital crane: clear. It stands 57 m, and Inner horizontal allows 57 m.
+  4. Ridge radio mast: too tall by 15.5 m. It stands 60.5 m, and Conical allows 45 m.
+  5. Harbour crane: clear. It stands 85 m, and Approach 08 allows 182 m.
+  6. Wind farm mast: outside all the supplied surfaces. It stands 120 m.
+  6 obstacles: 3 clear, 2 too tall, 1 outside
+
+  """
+
+test "each obstacle has one line" with scenarios {
+  with_tool(() => {
+    expect run_command("marlow.json") == CommandResult { stdout: marlow_report }
+  })
+}
+
+test "ground that's above a surface is pointed out, in the file's unit" with scenarios {
+  with_tool(() => {
+    write_file(
+      "hill.json",
+      marlow.replace(`"ground": 88`, `"ground": 147.5`).replace("metres", "feet"),
+    )
+    expect run_command("hill.json").stdout.lines()[2]
+      == "3. Hospital crane: too tall by 60 ft. It stands 57 ft, and Inner horizontal allows -3 ft: the ground itself is too high."
+  })
+}
+
+test "a file that's missing or mistaken gets no report" with scenarios {
+  with_tool(() => {
+    expect run_command("none.json") == CommandResult {
+      exit_code: 2,
+      stderr: "heightmap: \"none.json\": no such file or folder\n",
+    }
+
+    write_file("bad.json", marlow.replace(`"ground": 88, `, ""))
+    expect run_command("bad.json") == CommandResult {
+      exit_code: 2,
+      stderr: "heightmap: bad.json: \"obstacles[2].ground\": is needed\n",
+    }
+  })
+}
