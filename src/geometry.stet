@@ -23,6 +23,8 @@ pub data Segment { from: Point, to: Point }
 
 pub fn Segment.length(self) -> F64 { @from.distance(@to) }
 
+pub fn Segment.middle(self) -> Point { @from.toward(@to, 0.5) }
+
 pub fn Segment.nearest(self, place: Point) -> Point {
   run = @to.minus(@from)
   if run.dot(run) == 0.0 { return @from }
@@ -92,6 +94,35 @@ pub fn clip(polygon: [Point], bound: Plane) -> List<Point> {
   kept
 }
 
+// Where a bound's edge crosses a convex polygon, with the inside of the bound on its left.
+pub fn chord(polygon: [Point], bound: Plane) -> Segment? {
+  var from: Point? = none, to: Point? = none
+  for index, corner in polygon {
+    place = bound.crossing(edge(polygon, index)) else continue
+    if bound.at(corner) < 0.0 { to = place } else { from = place }
+  }
+
+  Segment { from: try from, to: try to }
+}
+
+// The average of the corners, which is inside a convex polygon.
+pub fn middle(polygon: [Point]) -> Point {
+  require polygon.size > 0
+
+  total = Point { x: polygon.sum(corner => corner.x), y: polygon.sum(corner => corner.y) }
+  total.times(1.0 / F64(polygon.size))
+}
+
+// This is negative if the corners run clockwise.
+pub fn area(polygon: [Point]) -> F64 {
+  var doubled: F64 = 0.0
+  for index in 2..polygon.size {
+    doubled += polygon[index - 1].minus(polygon[0]).cross(polygon[index].minus(polygon[0]))
+  }
+
+  doubled / 2.0
+}
+
 // A flat, convex piece of a surface. Each bound gives the distance inside one of its edges.
 pub type Facet { pub readonly bounds: List<Plane>, pub readonly elevation: Plane }
 
@@ -126,4 +157,9 @@ pub fn Window.around(points: [Point]) -> Window {
 
 pub fn Window.has(self, place: Point) -> Bool {
   @low.x <= place.x <= @high.x and @low.y <= place.y <= @high.y
+}
+
+// Counterclockwise.
+pub fn Window.corners(self) -> List<Point> {
+  [@low, Point { x: @high.x, y: @low.y }, @high, Point { x: @low.x, y: @high.y }]
 }

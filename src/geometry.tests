@@ -22,3 +22,11 @@ test "a facet covers its edge, however its bound is scaled" {
   expect facet.covers(at(-0.000_000_1, 0.0))
   expect not facet.covers(at(-0.001, 0.0))
 }
+
+test "a chord has the inside of its bound on its left" {
+  expect chord(square, east.raised(-1.0)) == Segment { from: at(1.0, 4.0), to: at(1.0, 0.0) }
+  expect chord(square, east.raised(-5.0)) is none
+}
+
+expect area(square) == 16.0
+expect middle(square) == at(2.0, 2.0)

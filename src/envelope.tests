@@ -1,0 +1,94 @@
+import random
+import ./geometry { Facet }
+import ./reading
+import ./samples
+import ./verdicts
+
+fn at(x: F64, y: F64) -> Point { Point { x, y } }
+
+const east = Plane.past(at(0.0, 0.0), at(1.0, 0.0))
+const window = Window { low: at(0.0, 0.0), high: at(100.0, 10.0) }
+
+// A surface that runs right across the window, between two values of x.
+fn band(from: F64, to: F64, elevation: Plane) -> Surface {
+  facet = Facet([east.raised(-from), east.negated().raised(to)], elevation)
+  Surface { name: "Band", shape: :flat([facet]) }
+}
+
+fn governed(found: Envelope, surface: Size) -> F64 {
+  own = found.cells.filter(cell => cell.roof.surface == surface)
+  own.sum(cell => geometry.area(cell.outline)).round_to(6)
+}
+
+test "a shelf takes over where a ramp passes through it" {
+  found = envelope([band(10.0, 80.0, east), band(-1.0, 90.0, Plane.level(45.0))], window)
+  expect (governed(found, 0), governed(found, 1)) == (350.0, 550.0)
+  expect found.borders.map(border => (border.line.middle().x.round_to(6), border.is_step)).sorted()
+    == [(10.0, true), (45.0, false), (90.0, true)]
+}
+
+test "of two surfaces that coincide, the first governs" {
+  narrow = band(20.0, 30.0, east)
+  wide = band(10.0, 80.0, east)
+  expect governed(envelope([narrow, wide], window), 0) == 100.0
+  expect governed(envelope([wide, narrow], window), 1) == 0.0
+}
+
+test "a very narrow surface isn't missed" {
+  found =
+    envelope([band(-1.0, 101.0, Plane.level(9.0)), band(33.0, 33.001, Plane.level(1.0))], window)
+  expect governed(found, 1) == 0.01
+}
+
+fn Cell.has(self, place: Point) -> Bool {
+  for index in 0..@outline.size {
+    side = geometry.edge(@outline, index)
+    if side.length() > 1e-6 and side.to.minus(side.from).cross(place.minus(side.from)) < 0.0 {
+      return false
+    }
+  }
+
+  geometry.area(@outline) > 0.0
+}
+
+fn crosses(one: Segment, other: Segment) -> Bool {
+  Plane.past(one.from, one.to.minus(one.from).turned_left()).crossing(other) is not none
+    and Plane.past(other.from, other.to.minus(other.from).turned_left()).crossing(one) is not none
+}
+
+test "the map agrees with the verdicts, and a border lies wherever the surface changes" (
+  seed: u32,
+) {
+  var rng = random.new(seed)
+  field = reading.read_airfield(samples.random_airfield(edit rng))
+  found = envelope(field.surfaces, Window { low: at(-5000.0, -5000.0), high: at(5000.0, 5000.0) })
+  var previous: (Point, Size?)? = none
+  for _ in 0..40 {
+    place = at(rng.float() - 0.5, rng.float() - 0.5).times([2000.0, 9000.0][rng.below(2)])
+    cells = found.cells.filter(cell => cell.has(place))
+    expect cells.size <= 1
+    roof = cells.first().map(cell => cell.roof)
+    surface = roof.map(overhead => overhead.surface)
+    if previous is some((start, before)) and before != surface {
+      expect found.borders.any(border => crosses(border.line, Segment { from: start, to: place }))
+    }
+
+    previous = (place, surface)
+
+    // The map's curves are within a unit of the true ones, so skip places that near to a border.
+    if found.borders.any(border => border.line.distance(place) < 1.0) { continue }
+    levels = field.levels_at(place)
+    (lowest, level) = verdicts.lowest(levels) else {
+      expect roof is none
+      continue
+    }
+
+    drawn = roof else panic("the map has a hole")
+    shortfall = F64(level) / 1e6 - drawn.elevation.at(place)
+    if field.surfaces[drawn.surface].name == "Cone" {
+      expect -0.000_002 <= shortfall <= 0.04
+    } else {
+      expect drawn.surface == lowest and shortfall.abs() <= 0.000_002
+    }
+  }
+}
