@@ -163,3 +163,16 @@ pub fn Window.has(self, place: Point) -> Bool {
 pub fn Window.corners(self) -> List<Point> {
   [@low, Point { x: @high.x, y: @low.y }, @high, Point { x: @low.x, y: @high.y }]
 }
+
+pub fn Window.centred(centre: Point, size: Point) -> Window {
+  Window { low: centre.minus(size.times(0.5)), high: centre.plus(size.times(0.5)) }
+}
+
+pub fn Window.size(self) -> Point { @high.minus(@low) }
+pub fn Window.centre(self) -> Point { @low.toward(@high, 0.5) }
+
+// Adds a margin all round, as a fraction of the longer side.
+pub fn Window.padded(self, fraction: F64) -> Window {
+  margin = max(@size().x, @size().y) * fraction
+  Window.centred(@centre(), @size().plus(Point { x: margin, y: margin }.times(2.0)))
+}
