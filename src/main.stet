@@ -3,13 +3,20 @@ import io
 import system
 import ./reading
 import ./report
+import ./sheet
 
 // Says how tall each obstacle near an airfield may be, and which protected surface decides that.
 data Options {
-  airfield: cli.File,  // the runways, surfaces and obstacles, as JSON
+  airfield: cli.File,   // the runways, surfaces and obstacles, as JSON
+  out: cli.File?,       // save the map and the side views here, as SVG
+  interval: Interval?,  // whole units between contours (default: chosen for each map)
 }
 
-Options is cli.Cli { airfield as "AIRFIELD" }
+type Interval = Int where 1 <= it <= 1_000_000
+
+Options is cli.Cli {
+  airfield as "AIRFIELD", out as "-o --out", interval as "--interval"
+}
 
 table Problem | exit_code: u8 {
   input       | 2
@@ -17,6 +24,17 @@ table Problem | exit_code: u8 {
 }
 
 data Stop { problem: Problem, message: Text }
+
+fn save(drawing: Str, out: Path, source: Path) {
+  // The airfield's file is never overwritten.
+  claim before io.save(saved, _, _) { io.is_same_file(saved, source) returned false }
+
+  if io.is_same_file(out, source) {
+    fail Stop { problem: :input, message: "--out names the airfield's own file" }
+  }
+
+  io.save(out, drawing)
+}
 
 fn run(options: Options) {
   source = io.read(options.airfield.path()) catch e {
@@ -28,6 +46,16 @@ fn run(options: Options) {
   }
 
   findings = field.findings()
+  if options.out is some(out) {
+    save(
+      sheet.draw(field, findings, options.interval),
+      out.path(),
+      options.airfield.path(),
+    ) catch io.Error(e) {
+      fail Stop { problem: :output, message: "{e}" }
+    }
+  }
+
   io.write_stdout(report.report(field, findings)) catch e {
     fail Stop { problem: :output, message: "the report is incomplete: {e}" }
   }

@@ -1,4 +1,4 @@
-import server/scenarios { CommandResult, run_command, write_file }
+import server/scenarios { CommandResult, read_file, run_command, write_file }
 import ./samples { marlow }
 
 fn with_tool(scene: fn()) {
@@ -44,6 +44,34 @@ test "a file that's missing or mistaken gets no report" with scenarios {
     expect run_command("bad.json") == CommandResult {
       exit_code: 2,
       stderr: "heightmap: bad.json: \"obstacles[2].ground\": is needed\n",
+    }
+  })
+}
+
+test "--out saves the map, and the report is still printed" with scenarios {
+  with_tool(() => {
+    expect run_command("marlow.json --out map.svg --interval 50")
+      == CommandResult { stdout: marlow_report }
+    drawing = read_file("map.svg") else panic("it wasn't saved")
+    expect drawing.starts_with("<svg") and drawing.ends_with("</svg>\n")
+    expect drawing.count("Contours every 50 m") == 2
+    expect drawing.contains("<title>Take-off 08</title>")
+  })
+}
+
+test "the map never replaces the airfield's file" with scenarios {
+  with_tool(() => {
+    expect run_command("marlow.json --out ./marlow.json")
+      == CommandResult { exit_code: 2, stderr: "heightmap: --out names the airfield's own file\n" }
+    expect read_file("marlow.json") == marlow
+  })
+}
+
+test "a map that can't be saved is a failure" with scenarios {
+  with_tool(() => {
+    expect run_command("marlow.json --out none/map.svg") == CommandResult {
+      exit_code: 3,
+      stderr: "heightmap: \"none/map.svg\": no such file or folder\n",
     }
   })
 }
