@@ -31,11 +31,7 @@ pub fn Surface.level_at(self, place: Point) -> Level? {
     :round(round) => round.elevation_at(place)
   }
 
-  // Taking the nearest millionth drops floating-point error, which could otherwise turn an exact 20
-  // into 19.999…, and so into 19.
-  level =
-    (elevation * F64(measures.millionths)).round().to_int() else panic("an elevation is finite")
-  Level.of(level) else panic("the ranges of lengths and slopes limit an elevation")
+  measures.level(elevation)
 }
 
 pub data Obstacle { name: Text, place: Point, ground: Elevation, height: Length }

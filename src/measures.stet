@@ -10,6 +10,13 @@ pub type Length = Amount where 0 <= it <= 1_000_000
 pub type Level = Int where -1_000_000_000_000_000 <= it <= 1_000_000_000_000_000
 pub const millionths = 1_000_000
 
+// Taking the nearest millionth drops floating-point error, which could otherwise turn an exact 20
+// into 19.999…, and so into 19.
+pub fn level(elevation: F64) -> Level {
+  nearest = (elevation * F64(millionths)).round().to_int() else panic("an elevation is finite")
+  Level.of(nearest) else panic("the ranges of lengths and slopes limit an elevation")
+}
+
 pub type Offset = Amount where -1_000_000 <= it <= 1_000_000
 
 // A rise over a run, from level to ten times as much rise as run.

@@ -35,7 +35,9 @@ pub fn Plan.draw(self, field: Airfield) -> List<Html> {
   drawn
 }
 
-fn Plan.on_page(self, places: [Point]) -> List<Point> { places.map(place => @frame.to_page(place)) }
+pub fn Plan.on_page(self, places: [Point]) -> List<Point> {
+  places.map(place => @frame.to_page(place))
+}
 
 // One shape for each surface, which a viewer names when it's pointed at.
 fn Plan.areas(self, field: Airfield) -> List<Html> {

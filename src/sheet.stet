@@ -1,9 +1,11 @@
 // Lays the whole drawing out on one page, from top to bottom.
 import markup
 import ./airfield { Airfield, Finding }
-import ./frame { Frame }
+import ./frame
 import ./geometry { Window }
-import ./plan
+import ./labels
+import ./lettering
+import ./plan { Plan }
 import ./report
 import ./svg { at }
 
@@ -21,19 +23,65 @@ fn Page.add_heading(edit self, words: Str) {
   @add([svg.text("heading", at(0.0, 24.0), words)], 36.0)
 }
 
-fn Page.add_map(edit self, field: Airfield, view: Frame, interval: Int?) {
-  @add(plan.survey(field, view, interval).draw(field), view.page().high.y + plan.footer_height)
+fn Page.add_map(edit self, map: Plan, field: Airfield, findings: [Finding], detail: Window?) {
+  content = map.draw(field) + lettering.label(map, field, findings, detail)
+  @add(content, map.frame.page().high.y + plan.footer_height)
+}
+
+// Each entry is a sample and its meaning.
+fn Page.add_legend(edit self, entries: [(List<Html>, Text)]) {
+  widest = entries.map(entry => labels.size_of(entry.1).x).max() else return
+  columns = (frame.width / (widest + 44.0)).to_int_clamped(1, 6)
+  for row in entries.chunks(columns) {
+    var content = List<Html>()
+    for column, (sample, meaning) in row {
+      corner = at(F64(column) * frame.width / F64(columns), 0.0)
+      content.push(svg.group(corner, sample + [svg.text("", at(36.0, 13.0), meaning)]))
+    }
+
+    @add(content, 24.0)
+  }
+}
+
+const swatch = Window { low: at(0.0, 0.0), high: at(28.0, 18.0) }
+
+fn surface_legend(field: Airfield, map: Plan) -> List<(List<Html>, Text)> {
+  governing = Set.of(map.lowest.cells.map(cell => cell.roof.surface))
+  List.filled_by(field.surfaces.size, surface => {
+    sample: List<Html> = [
+      svg.rectangle("area {svg.tint(surface)}", swatch),
+      svg.text("centred", at(14.0, 13.0), lettering.letter(surface)),
+    ]
+
+    remark = if governing.has(surface) { "" } else { " (governs no area)" }
+    (sample, field.surfaces[surface].name + remark)
+  })
+}
+
+fn symbol_legend() -> List<(List<Html>, Text)> {
+  line = [at(0.0, 9.0), at(28.0, 9.0)]
+  [
+    ([svg.path("contour", line)], "Contour"),
+    ([svg.path("border", line)], "Surfaces meet"),
+    ([svg.path("step", line)], "Limit jumps or ends"),
+    (lettering.badge("clear", swatch.centre(), "#"), "Clear"),
+    (lettering.badge("tall", swatch.centre(), "#"), "Too tall"),
+    (lettering.badge("outside", swatch.centre(), "#"), "Outside all surfaces"),
+  ]
 }
 
 pub fn draw(field: Airfield, findings: [Finding], interval: Int?) -> Text {
   var page = Page {}
   page.add(title(field, findings), 76.0)
-  whole = frame.overview(field)
+  whole = plan.survey(field, frame.overview(field), interval)
+  close_up = frame.close_up(field, whole.frame)
   page.add_heading("All surfaces")
-  page.add_map(field, whole, interval)
-  if frame.close_up(field, whole) is some(near) {
-    page.add_heading("Near the runways")
-    page.add_map(field, near, interval)
+  page.add_map(whole, field, findings, close_up.map(near => near.ground))
+  page.add_legend(surface_legend(field, whole))
+  page.add_legend(symbol_legend())
+  if close_up is some(near) {
+    page.add_heading("Near the runways (the dashed box above)")
+    page.add_map(plan.survey(field, near, interval), field, findings, none)
   }
 
   size = at(frame.width + 2.0 * margin, page.height + 30.0)

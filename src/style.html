@@ -17,6 +17,15 @@
   .border { stroke: #22303c; stroke-width: .6; stroke-linecap: round }
   .step { stroke: #22303c; stroke-width: 1.3; stroke-linecap: round }
   .runway { stroke: #22303c; stroke-width: 4 }
+  .detail { fill: none; stroke: #22303c; stroke-opacity: .6; stroke-dasharray: 5 4 }
+  .key, .elevation { paint-order: stroke; stroke: #fff; stroke-width: 3; stroke-linejoin: round }
+  .key { font-weight: bold }
+  .elevation { font-size: 10px; fill: #6e4218 }
+  .leader { stroke: #22303c; stroke-width: .8 }
+  .clear { color: #1c7a43 } .tall { color: #c62828 } .outside { color: #5d6b78 }
+  .dot, .badge { fill: currentColor; stroke: #fff }
+  .badge { rx: 9px }
+  .number { fill: #fff; font-weight: bold }
   .tint0 { color: #cfd4d9 } .tint1 { color: #e3cdb5 } .tint2 { color: #a9d1ee }
   .tint3 { color: #9fdcd8 } .tint4 { color: #c9c3f0 } .tint5 { color: #f4b9cb }
   .tint6 { color: #e6bdea } .tint7 { color: #f8c291 } .tint8 { color: #f3a99b }

@@ -30,6 +30,12 @@ pub fn group(offset: Point, content: [Html]) -> Html {
   "<g transform='translate({pixels(offset.x)} {pixels(offset.y)})'>\n{content}</g>\n"
 }
 
+// Moves the content's origin to `place`, and points its x axis in `direction`.
+pub fn turned(place: Point, direction: Point, content: Html) -> Html {
+  degrees = direction.y.atan2(direction.x).to_degrees().to_fixed(1)
+  "<g transform='translate({pixels(place.x)} {pixels(place.y)}) rotate({degrees})'>{content}</g>\n"
+}
+
 // The style that gives a surface its colour. style.html has one for each of these numbers.
 pub fn tint(surface: Size) -> Text { "tint{surface % 12}" }
 

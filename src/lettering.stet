@@ -1,0 +1,154 @@
+// Labels a map's obstacles, runway ends, surfaces and contours, in that order of importance.
+import markup
+import ./airfield { Airfield, Finding }
+import ./envelope { Cell }
+import ./geometry { Point, Window }
+import ./labels { Room }
+import ./measures
+import ./plan { Plan }
+import ./svg { at }
+import ./verdicts { Verdict }
+
+// A surface's letter on the maps and in the legend: A to Z, and then AA, AB and so on.
+pub fn letter(surface: Size) -> Text {
+  last = "{Char(u8(65 + surface % 26))}"
+  if surface < 26 { last } else { letter(surface / 26 - 1) + last }
+}
+
+pub fn verdict_style(verdict: Verdict) -> Str {
+  match verdict {
+    :clear(_) => "clear"
+    :too_tall(_, _) => "tall"
+    :outside => "outside"
+  }
+}
+
+// `detail` is the ground that a closer map shows. Whatever is cramped in there is left to that map.
+pub fn label(map: Plan, field: Airfield, findings: [Finding], detail: Window?) -> List<Html> {
+  var room = Room(map.frame.page()), drawn = List<Html>()
+  if detail is some(ground) {
+    corners = [map.frame.to_page(ground.low), map.frame.to_page(ground.high)]
+    drawn.push(svg.rectangle("detail", Window.around(corners)))
+  }
+
+  drawn.append(obstacles(map, findings, edit room))
+  if detail is none { drawn.append(runway_ends(map, field, edit room)) }
+  for surface, cells in map.lowest.cells.group_by(cell => cell.roof.surface) {
+    drawn.append(surface_labels(map, surface, cells, detail, edit room))
+  }
+
+  for contour in map.contours {
+    words = "{contour.elevation}"
+    if detail is some(ground) and contour.path.all(place => ground.padded(0.1).has(place)) {
+      continue
+    }
+
+    for spot in room.reserve_along(map.on_page(contour.path), labels.size_of(words)) {
+      drawn.push(svg.turned(spot.centre, spot.direction, centred("elevation", at(0.0, 0.0), words)))
+    }
+  }
+
+  drawn
+}
+
+fn centred(style: Str, centre: Point, words: Str) -> Html {
+  svg.text("{style} centred", centre.plus(at(0.0, 4.0)), words)
+}
+
+// Each obstacle is a dot at its place, and a number beside that unless the spot is too crowded.
+fn obstacles(map: Plan, findings: [Finding], edit room: Room) -> List<Html> {
+  for finding in findings {
+    _ = room.reserve(Window.centred(map.frame.to_page(finding.obstacle.place), at(8.0, 8.0)))
+  }
+
+  var dots = List<Html>(), numbers = List<Html>()
+  for index, finding in findings {
+    if not map.frame.ground.has(finding.obstacle.place) { continue }
+    spot = map.frame.to_page(finding.obstacle.place)
+    style = verdict_style(finding.verdict)
+    dots.push(
+      "<circle class='{style} dot' cx='{svg.pixels(spot.x)}' cy='{svg.pixels(spot.y)}' r='4'><title>{index + 1}. {finding.obstacle.name}</title></circle>\n"
+    )
+    centre = room.reserve_near(spot, badge_size("{index + 1}").plus(at(2.0, 2.0))) else continue
+    numbers.push(svg.path("leader", [spot, centre]))
+    numbers.append(badge(style, centre, "{index + 1}"))
+  }
+
+  numbers + dots
+}
+
+pub fn badge_size(number: Str) -> Point { at(labels.size_of(number).x + 4.0, 18.0) }
+
+pub fn badge(style: Str, centre: Point, number: Str) -> List<Html> {
+  [
+    svg.rectangle("{style} badge", Window.centred(centre, badge_size(number))),
+    centred("number", centre, number),
+  ]
+}
+
+fn runway_ends(map: Plan, field: Airfield, edit room: Room) -> List<Html> {
+  var drawn = List<Html>()
+  for runway in field.runways {
+    for index, name in runway.end_names {
+      end = map.frame.to_page(runway.ends[index].place)
+      outward = end.minus(map.frame.to_page(runway.ends[1 - index].place)).unit()
+      centre = end.plus(outward.times(16.0))
+      if room.reserve(Window.centred(centre, labels.size_of(name))) {
+        drawn.push(centred("key", centre, name))
+      }
+    }
+  }
+
+  drawn
+}
+
+// A level part has no contours, so its label gives its elevation. Returns none for a slope.
+fn level_of(cell: Cell) -> Int? {
+  if cell.roof.elevation.gradient.length() > 0.0 { return none }
+  measures.level(cell.roof.elevation.constant).floor_div(measures.millionths)
+}
+
+fn surface_labels(
+  map: Plan,
+  surface: Size,
+  cells: [Cell],
+  detail: Window?,
+  edit room: Room,
+) -> List<Html> {
+  var drawn = List<Html>()
+  for level, part in cells.group_by(cell => level_of(cell)) {
+    words = letter(surface) + (level.map(elevation => " · level at {elevation}") else "")
+    size = labels.size_of(words)
+    for (spot, clearance) in open_spots(map, part) {
+      if clearance < size.x / 3.0 + 2.0 { break }
+      if not room.reserve(Window.centred(map.frame.to_page(spot), size)) { continue }
+      drawn.push(centred("key", map.frame.to_page(spot), words))
+      break
+    }
+  }
+
+  if not drawn.is_empty() { return drawn }
+
+  // It's too narrow to hold its letter, so that goes beside it.
+  (spot, _) = open_spots(map, cells)[0]
+  if detail is some(ground) and ground.has(spot) { return [] }
+  anchor = map.frame.to_page(spot)
+  centre = room.reserve_near(anchor, labels.size_of(letter(surface))) else return []
+  [svg.path("leader", [anchor, centre]), centred("key", centre, letter(surface))]
+}
+
+// Places in the largest cells, each with its distance in pixels from any border, farthest first.
+fn open_spots(map: Plan, cells: [Cell]) -> List<(Point, F64)> {
+  largest = cells.sorted_by(cell => -geometry.area(cell.outline))
+  var spots = List<(Point, F64)>()
+  for cell in largest.first_items(20) {
+    middle = geometry.middle(cell.outline)
+    for spot in [middle] + cell.outline.first_items(4).map(corner => middle.toward(corner, 0.4)) {
+      var clearance = F64.infinity()
+      for border in map.lowest.borders { clearance = min(clearance, border.line.distance(spot)) }
+      spots.push((spot, clearance * map.frame.scale))
+    }
+  }
+
+  spots.sorted_by(spot => -spot.1)
+}
