@@ -1,0 +1,81 @@
+// Cuts an upright slice through an obstacle, and finds the surfaces along it.
+import ./airfield { Airfield }
+import ./geometry { Point }
+import ./measures { Level }
+import ./verdicts
+
+// The slice starts at the nearest point of a runway's centre line, and passes through the obstacle.
+pub data Section {
+  runway: Size,
+  distance: F64,  // from the start to the obstacle
+  samples: List<Sample>,
+}
+
+pub data Sample { along: F64, levels: List<Level?> }
+
+const steps = 500
+
+pub fn through(field: Airfield, place: Point) -> Section {
+  runway = field.runways.find_min_by(runway => runway.centre_line().distance(place))
+    else panic("an airfield has a runway")
+  centre_line = field.runways[runway].centre_line()
+  away = place.minus(centre_line.nearest(place))
+  distance = away.length()
+
+  // For something on the runway itself, the slice goes across it.
+  direction = if distance > geometry.tolerance {
+    away.unit()
+  } else {
+    centre_line.to.minus(centre_line.from).unit().turned_left()
+  }
+
+  // Steps are counted from the obstacle, so that one sample is exactly what it was judged by.
+  step = max(distance * 1.4, centre_line.length() / 4.0) / F64(steps)
+  before = (distance / step).floor().to_int(0, steps) else panic("the slice reaches the obstacle")
+  samples = List.filled_by(steps + 1, index => {
+    offset = F64(index - before) * step
+    Sample {
+      along: distance + offset,
+      levels: field.levels_at(place.plus(direction.times(offset))),
+    }
+  })
+
+  Section { runway, distance, samples }
+}
+
+// An unbroken stretch of one surface. Each point is a distance along the slice and an elevation.
+pub data Run { surface: Size, points: List<Point> }
+
+// The stretches of the lowest surface, in order.
+pub fn Section.governing(self) -> List<Run> { @runs(sample => verdicts.lowest(sample.levels)) }
+
+// The stretches of one surface, whether it governs or not.
+pub fn Section.profile(self, surface: Size) -> List<Run> {
+  @runs(sample => (surface, try sample.levels[surface]))
+}
+
+fn Section.runs(self, choose: fn(Sample) -> (Size, Level)?) -> List<Run> {
+  var runs = List<Run>(), previous: Size? = none
+  for sample in @samples {
+    chosen = choose(sample)
+    if chosen is some((surface, level)) {
+      if previous != surface { runs.push(Run { surface, points: [] }) }
+      point = Point { x: sample.along, y: F64(level) / F64(measures.millionths) }
+      extend_line(edit runs[runs.size - 1].points, point)
+    }
+
+    previous = chosen.map(found => found.0)
+  }
+
+  runs
+}
+
+// A straight stretch needs only its two ends.
+fn extend_line(edit points: List<Point>, next: Point) {
+  if points is [.., before, last] {
+    straight = before.toward(next, (last.x - before.x) / (next.x - before.x))
+    if straight.y.is_near(last.y, 0.000_01) { _ = points.pop() }
+  }
+
+  points.push(next)
+}
