@@ -10,7 +10,7 @@ pub table Unit | symbol: Str {
   feet         | "ft"
 }
 
-pub data Runway { end_names: [Text; 2], ends: [End; 2] }
+pub data Runway { name: Text, end_names: [Text; 2], ends: [End; 2] }
 
 pub fn Runway.centre_line(self) -> Segment { Segment { from: @ends[0].place, to: @ends[1].place } }
 

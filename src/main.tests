@@ -55,6 +55,8 @@ test "--out saves the map, and the report is still printed" with scenarios {
     drawing = read_file("map.svg") else panic("it wasn't saved")
     expect drawing.starts_with("<svg") and drawing.ends_with("</svg>\n")
     expect drawing.count("Contours every 50 m") == 2
+    expect drawing.count("Elevation against distance") == 6
+    expect drawing.count(">Wind farm mast</text>") == 1
     expect drawing.contains("<title>Take-off 08</title>")
   })
 }

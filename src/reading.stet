@@ -49,6 +49,7 @@ fn build(written: Form) -> Airfield {
     unit: written.unit,
     origin: Point { x: float(first_end.x), y: float(first_end.y) },
     runways: written.runways.map(runway => Runway {
+      name: runway.name,
       end_names: [runway.ends[0].name, runway.ends[1].name],
       ends: ends_of(written, runway),
     }),

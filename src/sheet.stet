@@ -7,6 +7,7 @@ import ./labels
 import ./lettering
 import ./plan { Plan }
 import ./report
+import ./side_view
 import ./svg { at }
 
 const style: Html = embed "style.html"
@@ -26,6 +27,20 @@ fn Page.add_heading(edit self, words: Str) {
 fn Page.add_map(edit self, map: Plan, field: Airfield, findings: [Finding], detail: Window?) {
   content = map.draw(field) + lettering.label(map, field, findings, detail)
   @add(content, map.frame.page().high.y + plan.footer_height)
+}
+
+fn Page.add_side_views(edit self, field: Airfield, findings: [Finding]) {
+  if findings.is_empty() { return }
+  @add_heading("Side views")
+  explanation =
+    "Coloured air must stay clear. A dashed line is a surface that a lower one overrules."
+  @add([svg.text("note", at(0.0, 8.0), explanation)], 26.0)
+  views = List.filled_by(findings.size, index => {
+    corner = at(F64(index % 2) * (side_view.size.x + 30.0), 0.0)
+    svg.group(corner, side_view.draw(field, index, findings[index]))
+  })
+
+  for row in views.chunks(2) { @add(row, side_view.size.y) }
 }
 
 // Each entry is a sample and its meaning.
@@ -84,6 +99,7 @@ pub fn draw(field: Airfield, findings: [Finding], interval: Int?) -> Text {
     page.add_map(plan.survey(field, near, interval), field, findings, none)
   }
 
+  page.add_side_views(field, findings)
   size = at(frame.width + 2.0 * margin, page.height + 30.0)
   width = svg.pixels(size.x)
   height = svg.pixels(size.y)

@@ -1,0 +1,173 @@
+// Draws an obstacle from the side, under the surfaces between it and the nearest runway.
+import markup
+import ./airfield { Airfield, Finding }
+import ./geometry { Point, Window }
+import ./labels
+import ./lettering
+import ./measures { float, plain }
+import ./report
+import ./section { Run, Section }
+import ./svg { at }
+
+pub const size = at(560.0, 350.0)
+const plot = Window { low: at(36.0, 70.0), high: at(530.0, 296.0) }
+
+// The distances and elevations that the plot spans.
+data Axes { range: Window }
+
+fn Axes.scale(self) -> Point {
+  at(plot.size().x / @range.size().x, plot.size().y / @range.size().y)
+}
+
+fn Axes.to_page(self, point: Point) -> Point {
+  at(
+    plot.low.x + (point.x - @range.low.x) * @scale().x,
+    plot.high.y - (point.y - @range.low.y) * @scale().y,
+  )
+}
+
+// Takes in the whole obstacle, its limit and the lowest surface all along the slice.
+fn axes(slice: Section, finding: Finding) -> Axes {
+  ground = float(finding.obstacle.ground)
+  var points = slice.governing().flat_map(run => run.points)
+  points.push(at(0.0, ground))
+  points.push(
+    at(slice.samples[slice.samples.size - 1].along, ground + float(finding.obstacle.height))
+  )
+  needed = Window.around(points)
+  margin = max(needed.size().y * 0.15, 2.0)
+  Axes {
+    range: Window {
+      low: at(0.0, needed.low.y - margin),
+      high: needed.high.plus(at(0.0, margin * 1.8)),
+    },
+  }
+}
+
+pub fn draw(field: Airfield, index: Size, finding: Finding) -> List<Html> {
+  slice = section.through(field, finding.obstacle.place)
+  view = axes(slice, finding)
+  style = lettering.verdict_style(finding.verdict)
+  badge_width = lettering.badge_size("{index + 1}").x
+  var drawn = lettering.badge(style, at(badge_width / 2.0, 14.0), "{index + 1}")
+  drawn.push(fitted("name", at(badge_width + 6.0, 19.0), finding.obstacle.name, 1.2))
+  drawn.push(svg.text("{style} outcome", at(0.0, 40.0), report.outcome(field, finding)))
+  drawn.push(fitted("note", at(0.0, 57.0), report.reason(field, finding), 1.0))
+  drawn.push(svg.rectangle("land", plot))
+  drawn.append(view.surfaces(field, slice))
+  drawn.append(view.rulers(field, slice))
+  drawn.append(view.obstacle(slice.distance, finding, field.unit.symbol))
+  drawn
+}
+
+// Text that's too long for the view is squeezed, so that it doesn't run into the next.
+fn fitted(style: Str, place: Point, words: Str, font_scale: F64) -> Html {
+  squeeze = min((plot.high.x - place.x) / (labels.size_of(words).x * font_scale * 0.9), 1.0)
+  line = svg.text(style, at(0.0, 0.0), words)
+  "<g transform='translate({svg.pixels(place.x)} {svg.pixels(place.y)}) scale({squeeze.to_fixed(3)} 1)'>{line}</g>\n"
+}
+
+// The air that must stay clear is filled in its surface's colour. Higher surfaces are dashed.
+fn Axes.surfaces(self, field: Airfield, slice: Section) -> List<Html> {
+  var fills = List<Html>(), lines = List<Html>()
+  for surface in 0..field.surfaces.size {
+    for run in slice.profile(surface) { lines.push(svg.paths("hidden", @visible(run))) }
+  }
+
+  half_step = (slice.samples[1].along - slice.samples[0].along) * @scale().x / 2.0
+  for run in slice.governing() {
+    line = run.points.map(point => @to_page(point))
+
+    // Each sample stands for the ground half a step to either side, so the fills meet.
+    left = at(max(line[0].x - half_step, plot.low.x), line[0].y)
+    right = at(min(line[line.size - 1].x + half_step, plot.high.x), line[line.size - 1].y)
+    edge = [left] + line + [right]
+    air = edge + [at(right.x, plot.low.y), at(left.x, plot.low.y)]
+    fills.push(svg.path("area {svg.tint(run.surface)}", air))
+    lines.push(svg.path("step", edge))
+
+    names = [field.surfaces[run.surface].name, lettering.letter(run.surface)]
+    name = names.first_where(words => labels.size_of(words).x <= right.x - left.x) else continue
+    lines.push(svg.text("key centred", at((left.x + right.x) / 2.0, plot.low.y + 15.0), name))
+  }
+
+  fills + lines
+}
+
+// The parts of a run that are below the top of the plot.
+fn Axes.visible(self, run: Run) -> List<List<Point>> {
+  below_top = geometry.Plane.past(@range.high, at(0.0, -1.0))
+  var parts = List<List<Point>>(), part = List<Point>()
+  for index, point in run.points {
+    if index > 0 and below_top.crossing(geometry.edge(run.points, index - 1)) is some(place) {
+      part.push(@to_page(place))
+    }
+
+    if below_top.at(point) >= 0.0 {
+      part.push(@to_page(point))
+    } else if not part.is_empty() {
+      parts.push(replace(edit part, []))
+    }
+  }
+
+  if not part.is_empty() { parts.push(part) }
+  parts
+}
+
+fn Axes.rulers(self, field: Airfield, slice: Section) -> List<Html> {
+  var drawn: List<Html> = [svg.rectangle("frame", plot)]
+  for elevation in svg.ticks(@range.low.y, @range.high.y, svg.round_step(28.0 / @scale().y)) {
+    left = @to_page(at(0.0, F64(elevation)))
+    drawn.push(svg.path("grid", [left, at(plot.high.x, left.y)]))
+    drawn.push(svg.text("axis right", left.plus(at(-5.0, 3.5)), "{elevation}"))
+  }
+
+  for distance in svg.ticks(0.0, @range.high.x, svg.round_step(60.0 / @scale().x)) {
+    foot = @to_page(at(F64(distance), @range.low.y))
+    drawn.push(svg.path("border", [foot, foot.plus(at(0.0, 4.0))]))
+    drawn.push(svg.text("axis centred", foot.plus(at(0.0, 15.0)), distance.with_commas()))
+  }
+
+  stretch = (@scale().y / @scale().x).to_fixed(1)
+  runway = field.runways[slice.runway].name
+  caption = "Elevation against distance from runway {runway}, in {field.unit.name}. Heights are drawn ×{stretch}."
+  drawn.push(svg.text("axis", at(plot.low.x, plot.high.y + 30.0), caption))
+  drawn
+}
+
+fn Axes.obstacle(self, distance: F64, finding: Finding, unit: Str) -> List<Html> {
+  ground = float(finding.obstacle.ground)
+  foot = @to_page(at(distance, ground))
+  top = @to_page(at(distance, ground + float(finding.obstacle.height)))
+  var drawn: List<Html> = [
+    svg.rectangle("earth", Window {
+      low: foot.minus(at(12.0, 0.0)),
+      high: at(foot.x + 12.0, plot.high.y),
+    }),
+    svg.text("elevation", foot.plus(at(16.0, 16.0)), "ground at {plain(finding.obstacle.ground)}"),
+    svg.path("mast", lattice(foot, top)),
+  ]
+
+  limit = finding.verdict.limit() else return drawn
+  allowed = @to_page(at(distance, ground + F64(limit.allowed)))
+  if finding.verdict is :too_tall(_, _) {
+    drawn.push(svg.path("mast tall", lattice(at(foot.x, min(allowed.y, foot.y)), top)))
+  }
+
+  drawn.push(svg.path("rule", [allowed.minus(at(10.0, 0.0)), allowed.plus(at(12.0, 0.0))]))
+  drawn.push(svg.text("key", allowed.plus(at(16.0, -4.0)), "{limit.allowed} {unit} allowed"))
+  drawn
+}
+
+// A tower's two legs, and the braces between them.
+fn lattice(foot: Point, top: Point) -> List<Point> {
+  half = at(4.0, 0.0)
+  var line: List<Point> = [foot.minus(half), top.minus(half), top.plus(half), foot.plus(half)]
+  braces = ((foot.y - top.y) / 8.0).ceil().to_int() else panic("the tower is on the page")
+  for brace in 1..=braces {
+    side = if brace % 2 == 0 { 1.0 } else { -1.0 }
+    line.push(foot.toward(top, F64(brace) / F64(braces)).plus(half.times(side)))
+  }
+
+  line
+}
