@@ -88,7 +88,10 @@ fn next_cut(cell: [Point], edit candidates: List<Candidate>, slack: F64) -> Plan
 
   // The candidates are in the file's order, so the first of two that tie is the one to keep.
   while candidates.size > 1 {
-    gap = candidates[1].roof.elevation.minus(candidates[0].roof.elevation)
+    difference = candidates[1].roof.elevation.minus(candidates[0].roof.elevation)
+
+    // A steep difference magnifies rounding past the slack, and the same cut would be made forever.
+    gap = difference.times(1.0 / max(difference.gradient.length(), 1.0))
     (least, greatest) = gap.range(cell)
     if least < -slack and greatest > slack { return gap }
     _ = candidates.remove(if least >= -slack { 1 } else { 0 })

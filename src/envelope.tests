@@ -1,4 +1,5 @@
 import random
+import ./frame
 import ./geometry { Facet }
 import ./reading
 import ./samples
@@ -91,4 +92,21 @@ test "the map agrees with the verdicts, and a border lies wherever the surface c
       expect drawn.surface == lowest and shortfall.abs() <= 0.000_002
     }
   }
+}
+
+// A fuzzer found this. Rounding on the steep strip made the same cut seem needed again and again.
+test "a runway that's nearly a cliff doesn't make the cuts go on forever" {
+  field = reading.read_airfield("""
+    \{"name": "Cliff", "unit": "feet", "runways": [
+      \{"name": "R0", "ends": [\{"name": "A0", "x": 100000000, "y": 100000000, "elevation": 100},
+        \{"name": "B0", "x": 100000000, "y": -2500.5, "elevation": 100000}]},
+      \{"name": "R1", "ends": [\{"name": "A1", "x": 0.001, "y": 0, "elevation": -100000},
+        \{"name": "B1", "x": 0, "y": 0.001, "elevation": 100000}]},
+      \{"name": "R2", "ends": [\{"name": "A2", "x": 1, "y": 1, "elevation": 100},
+        \{"name": "B2", "x": 0.001, "y": -2309, "elevation": 100}]}],
+     "surfaces": [\{"kind": "strip", "name": "S1", "runway": "R1", "width": 1},
+      \{"kind": "strip", "name": "S2", "runway": "R2", "width": 1000000, "beyond_ends": 1}]}
+    """)
+  found = envelope(field.surfaces, frame.overview(field).ground)
+  expect governed(found, 1).is_near(2312.0 * 1e6, 1000.0)
 }

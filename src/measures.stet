@@ -1,5 +1,5 @@
-// The numbers that describe an airfield. All are in one unit, such as metres or feet, and their
-// ranges keep the geometry's floating-point error far below a millionth of that unit.
+// The numbers that describe an airfield. All are in one unit, such as metres or feet. Their ranges
+// are far beyond any real airfield, and keep the arithmetic from overflowing.
 
 pub type Amount = Decimal(3)
 pub type Coordinate = Amount where -100_000_000 <= it <= 100_000_000
