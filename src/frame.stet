@@ -48,8 +48,8 @@ pub fn overview(field: Airfield) -> Frame {
 
 // Shows the runways, or returns none if that wouldn't add much to the overview.
 pub fn close_up(field: Airfield, whole: Frame) -> Frame? {
-  near = Frame.fitting(Window.around(runway_ends(field)).padded(0.75))
-  if near.scale >= whole.scale * 2.0 { near } else { none }
+  near = Frame.fitting(Window.around(runway_ends(field)).padded(0.6))
+  if near.scale >= whole.scale * 1.5 { near } else { none }
 }
 
 fn runway_ends(field: Airfield) -> List<Point> {

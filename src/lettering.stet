@@ -118,23 +118,38 @@ fn surface_labels(
   var drawn = List<Html>()
   for level, part in cells.group_by(cell => level_of(cell)) {
     words = letter(surface) + (level.map(elevation => " · level at {elevation}") else "")
-    size = labels.size_of(words)
-    for (spot, clearance) in open_spots(map, part) {
-      if clearance < size.x / 3.0 + 2.0 { break }
-      if not room.reserve(Window.centred(map.frame.to_page(spot), size)) { continue }
-      drawn.push(centred("key", map.frame.to_page(spot), words))
-      break
+    spots = open_spots(map, part)
+    if inside(map, spots, words, edit room) is some(label) {
+      drawn.push(label)
+    } else if level is not none and spots[0].1 >= 8.0 {
+      // Nothing else gives a level part's elevation, so any that's more than a sliver gets a label.
+      drawn.append(beside(map, spots[0].0, words, edit room))
     }
   }
 
   if not drawn.is_empty() { return drawn }
-
-  // It's too narrow to hold its letter, so that goes beside it.
   (spot, _) = open_spots(map, cells)[0]
   if detail is some(ground) and ground.has(spot) { return [] }
-  anchor = map.frame.to_page(spot)
-  centre = room.reserve_near(anchor, labels.size_of(letter(surface))) else return []
-  [svg.path("leader", [anchor, centre]), centred("key", centre, letter(surface))]
+  beside(map, spot, letter(surface), edit room)
+}
+
+fn inside(map: Plan, spots: [(Point, F64)], words: Str, edit room: Room) -> Html? {
+  size = labels.size_of(words)
+  for (spot, clearance) in spots {
+    centre = map.frame.to_page(spot)
+    if clearance >= size.x / 3.0 + 2.0 and room.reserve(Window.centred(centre, size)) {
+      return centred("key", centre, words)
+    }
+  }
+
+  none
+}
+
+// A label with a line that leads to its place.
+fn beside(map: Plan, place: Point, words: Str, edit room: Room) -> List<Html> {
+  anchor = map.frame.to_page(place)
+  centre = room.reserve_near(anchor, labels.size_of(words)) else return []
+  [svg.path("leader", [anchor, centre]), centred("key", centre, words)]
 }
 
 // Places in the largest cells, each with its distance in pixels from any border, farthest first.
