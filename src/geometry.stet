@@ -159,6 +159,10 @@ pub fn Window.has(self, place: Point) -> Bool {
   @low.x <= place.x <= @high.x and @low.y <= place.y <= @high.y
 }
 
+pub fn Window.nearest(self, place: Point) -> Point {
+  Point { x: place.x.clamp(@low.x, @high.x), y: place.y.clamp(@low.y, @high.y) }
+}
+
 // Counterclockwise.
 pub fn Window.corners(self) -> List<Point> {
   [@low, Point { x: @high.x, y: @low.y }, @high, Point { x: @low.x, y: @high.y }]

@@ -27,7 +27,7 @@ pub fn verdict_style(verdict: Verdict) -> Str {
 pub fn label(map: Plan, field: Airfield, findings: [Finding], detail: Window?) -> List<Html> {
   var room = Room(map.frame.page()), drawn = List<Html>()
   if detail is some(ground) {
-    corners = [map.frame.to_page(ground.low), map.frame.to_page(ground.high)]
+    corners = ground.corners().map(corner => map.frame.to_page(map.frame.ground.nearest(corner)))
     drawn.push(svg.rectangle("detail", Window.around(corners)))
   }
 

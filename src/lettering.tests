@@ -37,3 +37,10 @@ test "a level part keeps its elevation when obstacles crowd its middle" {
   drawn: Html = "{label(map, field, field.findings(), none)}"
   expect drawn.text().contains(">D · level at 254<")
 }
+
+test "the close-up's box stays within the map" {
+  field = reading.read_airfield(marlow)
+  map = plan.survey(field, frame.overview(field), none)
+  drawn = label(map, field, [], map.frame.ground.padded(1.0))
+  expect drawn[0].text() == svg.rectangle("detail", map.frame.page()).text()
+}
