@@ -1,0 +1,92 @@
+#!/usr/bin/env python3
+"""Runs the built program on a large airfield, and measures its SVG as a reader would."""
+import json
+import math
+import os
+import random
+import re
+import subprocess
+import xml.etree.ElementTree as ElementTree
+
+SVG = "{http://www.w3.org/2000/svg}"
+rng = random.Random(1)
+
+
+def large_airfield(runway_count, obstacle_count):
+    runways, surfaces = [], []
+    for n in range(runway_count):
+        x, y, angle = rng.randint(-3000, 3000), rng.randint(-3000, 3000), rng.uniform(0, math.pi)
+        far_x, far_y = x + round(3000 * math.cos(angle)), y + round(3000 * math.sin(angle))
+        runways.append({"name": f"R{n}", "ends": [
+            {"name": f"A{n}", "x": x, "y": y, "elevation": rng.randint(90, 110)},
+            {"name": f"B{n}", "x": far_x, "y": far_y, "elevation": rng.randint(90, 110)}]})
+        surfaces.append({"kind": "strip", "name": f"Strip {n}", "runway": f"R{n}", "width": 280})
+        for end in (f"A{n}", f"B{n}"):
+            surfaces.append({
+                "kind": "ramp", "name": f"Ramp {end}", "end": end, "width": 280, "splay": "15%",
+                "sections": [{"length": 7500, "slope": "2%"}, {"length": 7500, "slope": "0%"}]})
+        surfaces += [
+            {"kind": "sides", "name": f"Sides {n}", "of": [f"Strip {n}", f"Ramp A{n}", f"Ramp B{n}"],
+             "slope": "1 in 7", "top": 145},
+            {"kind": "shelf", "name": f"Shelf {n}", "runways": [f"R{n}"], "radius": 4000,
+             "elevation": 145},
+            {"kind": "cone", "name": f"Cone {n}", "around": f"Shelf {n}", "slope": "5%", "top": 245}]
+    obstacles = [
+        {"name": f"<Crane> & é {n}", "x": rng.randint(-12000, 12000), "y": rng.randint(-12000, 12000),
+         "ground": 100, "height": 60} for n in range(obstacle_count)]
+    return {"name": "Large", "unit": "metres", "runways": runways, "surfaces": surfaces,
+            "obstacles": obstacles}
+
+
+def outlines(path):
+    return [[tuple(map(float, corner.split())) for corner in part.rstrip("Z").split("L")]
+            for part in path.get("d").split("M")[1:]]
+
+
+def contains(polygon, x, y):
+    crossings = sum((ay > y) != (by > y) and x < ax + (y - ay) * (bx - ax) / (by - ay)
+                    for (ax, ay), (bx, by) in zip(polygon, polygon[1:] + polygon[:1]))
+    return crossings % 2 == 1
+
+
+def surfaces_at(areas, x, y):
+    return [name for name, polygons in areas if any(contains(each, x, y) for each in polygons)]
+
+
+def with_class(group, tag, name):
+    return [part for part in group.iter(SVG + tag) if name in part.get("class", "").split()]
+
+
+field = large_airfield(10, 500)
+with open("field.json", "w") as file:
+    json.dump(field, file)
+lines = subprocess.run([os.environ["PROGRAM"], "field.json", "--out", "map.svg"], check=True,
+                       stdout=subprocess.PIPE, encoding="utf-8").stdout.splitlines()
+assert len(lines) == 501 and lines[-1].startswith("500 obstacles: "), lines[-1]
+
+sheet = ElementTree.parse("map.svg").getroot()
+names = [obstacle["name"] for obstacle in field["obstacles"]]
+assert [text.text for text in with_class(sheet, "text", "name")] == names, "one side view each"
+
+overview = next(group for group in sheet if with_class(group, "circle", "dot"))
+dots = [(float(dot.get("cx")), float(dot.get("cy"))) for dot in with_class(overview, "circle", "dot")]
+areas = [(area[0].text, outlines(area)) for area in with_class(overview, "path", "area")]
+assert len(dots) == 500
+
+bar = with_class(overview, "path", "rule")[0]
+bar_label = overview[list(overview).index(bar) + 1].text
+scale = outlines(bar)[0][-1][0] / int(re.sub(r"\D", "", bar_label))
+
+first = field["obstacles"][0]
+for number, (obstacle, line, (x, y)) in enumerate(zip(field["obstacles"], lines, dots), 1):
+    assert line.startswith(f"{number}. {obstacle['name']}: "), line
+
+    # The scale bar measures every obstacle's place, with north up.
+    assert abs(x - dots[0][0] - (obstacle["x"] - first["x"]) * scale) < 0.05, line
+    assert abs(dots[0][1] - y - (obstacle["y"] - first["y"]) * scale) < 0.05, line
+
+    # Each dot lies in the colour of the surface that the report names, and in no other. The SVG
+    # rounds dots and edges to a hundredth of a pixel, which can move a dot across an edge that close.
+    named = re.findall(r", and (.*) allows", line)
+    nudges = [(0, 0), (0.01, 0.01), (0.01, -0.01), (-0.01, 0.01), (-0.01, -0.01)]
+    assert any(surfaces_at(areas, x + dx, y + dy) == named for dx, dy in nudges), line
