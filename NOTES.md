@@ -12,3 +12,16 @@
 4. Every obstacle is reported exactly once: clear, too tall by a stated amount, or outside all the surfaces.
 5. The map and the side views show the same limits that the report uses, to scale.
 6. A mistake in the airfield's file is refused with its place, and never guessed at. That file is never overwritten.
+
+## Other rules
+- A place on a surface's edge, or within a millionth of a unit of it, is under that surface.
+- Where the ground is already above a surface, the allowed height is negative, and the excess includes that.
+- Names must differ in more than case or outer spaces, among runways, runway ends, surfaces and obstacles each. A reference has to spell the name exactly.
+- An unknown field is refused, and so is a `top` that isn't above the lowest point of what it rises from.
+- `"1:50"` is refused as a slope, since some rules write the same slope as `"50:1"`.
+- If the map can't be saved, no report is printed.
+- The map draws curves as straight pieces of up to 2°, just outside the true curve. Verdicts use the true curve.
+- A level area's label gives its elevation rounded down.
+- An obstacle that's far beyond all the surfaces is left off the map, but has its line and its side view. On a crowded map, a label with no room is left out.
+- The close-up is left out if its scale wouldn't be at least one and a half times the overview's.
+- A side view runs from the nearest point of a runway's centre line through the obstacle. It stretches heights and says by how much, and shows the ground only at the obstacle.
