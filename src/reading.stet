@@ -1,6 +1,5 @@
 // Reads an airfield's file, follows the names by which its entries refer to each other, and shapes
 // its surfaces.
-import arrays
 import json
 import unicode
 import ./airfield { Airfield, Obstacle, Runway, Shape, Surface }
@@ -79,10 +78,11 @@ fn place(written: Form, x: Coordinate, y: Coordinate) -> Point {
 }
 
 fn ends_of(written: Form, runway: form.Runway) -> [lanes.End; 2] {
-  arrays.map(runway.ends, end => lanes.End {
-    place: place(written, end.x, end.y),
-    elevation: float(end.elevation),
-  })
+  [end_of(written, runway.ends[0]), end_of(written, runway.ends[1])]
+}
+
+fn end_of(written: Form, end: form.End) -> lanes.End {
+  lanes.End { place: place(written, end.x, end.y), elevation: float(end.elevation) }
 }
 
 fn named_runway(written: Form, name: Str) -> [lanes.End; 2] {
