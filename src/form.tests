@@ -33,3 +33,15 @@ test "a mistake in an entry is refused with its place" {
     == `"runways[0]": has both ends in one place`
   expect refusal(`"metres"`, `"yards"`) == `"unit": must be metres or feet`
 }
+
+test "a list that a surface needs can't be empty" {
+  expect refusal(`[{"length": 15000, "slope": "2%"}]`, "[]")
+    == `"surfaces[4]": needs at least one section`
+  expect refusal(`["Strip 14/32", "Approach 14", "Approach 32"]`, "[]")
+    == `"surfaces[8]": needs a strip or a ramp in "of"`
+  expect refusal(`["08/26", "14/32"]`, "[]")
+    == `"surfaces[9]": needs runways or points to go around`
+  expect json.decode_strict<Form>(
+    `{"name": "A", "unit": "feet", "runways": [], "surfaces": []}`
+  ) fails json.Error { .. }
+}

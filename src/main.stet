@@ -37,6 +37,11 @@ fn save(drawing: Str, out: Path, source: Path) {
 }
 
 fn run(options: Options) {
+  // Whatever is saved has been compared with the file that was read.
+  claim before io.save(saved, _, _) {
+    io.is_same_file(saved, options.airfield.path()) returned false
+  }
+
   source = io.read(options.airfield.path()) catch e {
     fail Stop { problem: :input, message: "{e}" }
   }

@@ -11,6 +11,10 @@ pub data Limit {
 pub type Verdict = clear(Limit) | too_tall(Limit, excess: Amount) | outside
 
 pub fn Verdict.limit(self) -> Limit? {
+  // The claims on `judge` rely on this.
+  claim (result is none) == (self is :outside)
+  claim if self is :clear(limit) | :too_tall(limit, _) { result == limit }
+
   match self {
     :clear(limit) | :too_tall(limit, _) => limit
     :outside => none
