@@ -16,16 +16,49 @@ pub fn read_airfield(source: [u8]) -> Airfield {
   build(written)
 }
 
+// Whether `found` is how far (x, y) is east and north of the first runway's first end. The distance
+// is exact in thousandths, and is rounded only once, as it becomes a float.
+spec fn is_at(found: Point, written: Form, x: Coordinate, y: Coordinate) -> Bool {
+  runway = written.runways.first() else return false
+  identical(found.x, F64(x.units - runway.ends[0].x.units) / 1000.0)
+    and identical(found.y, F64(y.units - runway.ends[0].y.units) / 1000.0)
+}
+
 fn build(written: Form) -> Airfield {
-  // Nothing that's listed is dropped, and each obstacle keeps its own figures.
   claim if succeeds {
-    result.surfaces.size == written.surfaces.size
-      and result.obstacles.size == written.obstacles.size
-      and every index, listed in written.obstacles {
-        result.obstacles[index].name == listed.name
-          and result.obstacles[index].ground == listed.ground
-          and result.obstacles[index].height == listed.height
+    result.unit == written.unit
+      and identical(result.origin.x, F64(written.runways[0].ends[0].x.units) / 1000.0)
+      and identical(result.origin.y, F64(written.runways[0].ends[0].y.units) / 1000.0)
+  }
+
+  // Each obstacle keeps its position in the list, its place and its own figures.
+  claim if succeeds {
+    result.obstacles.size == written.obstacles.size and every index, listed in written.obstacles {
+      result.obstacles[index].name == listed.name
+        and is_at(result.obstacles[index].place, written, listed.x, listed.y)
+        and result.obstacles[index].ground == listed.ground
+        and result.obstacles[index].height == listed.height
+    }
+  }
+
+  // Each surface keeps its position and its name, and has the shape that its own entry gives. A
+  // verdict names a surface by its position, and the position also settles a tie.
+  claim if succeeds {
+    result.surfaces.size == written.surfaces.size and every index, listed in written.surfaces {
+      result.surfaces[index].name == listed.name()
+        and identical(result.surfaces[index].shape, shape_of(written, listed))
+    }
+  }
+
+  // The runways are measured from the same origin as the obstacles.
+  claim if succeeds {
+    result.runways.size == written.runways.size and every index, listed in written.runways {
+      result.runways[index].name == listed.name and every side in 0..2 {
+        end = listed.ends[side]
+        result.runways[index].end_names[side] == end.name
+          and is_at(result.runways[index].ends[side].place, written, end.x, end.y)
       }
+    }
   }
 
   refuse_repeats("runway", written.runways.map(runway => runway.name))
