@@ -61,6 +61,19 @@ fn build(written: Form) -> Airfield {
     }
   }
 
+  // A name in the report can mean only one surface, or one obstacle.
+  claim if succeeds {
+    every later, surface in result.surfaces {
+      every earlier in 0..later { result.surfaces[earlier].name != surface.name }
+    }
+  }
+
+  claim if succeeds {
+    every later, obstacle in result.obstacles {
+      every earlier in 0..later { result.obstacles[earlier].name != obstacle.name }
+    }
+  }
+
   refuse_repeats("runway", written.runways.map(runway => runway.name))
   refuse_repeats("runway end", written.runways.flat_map(runway => runway.ends.map(end => end.name)))
   refuse_repeats("surface", written.surfaces.map(surface => copy surface.name()))
@@ -96,6 +109,12 @@ fn build(written: Form) -> Airfield {
 }
 
 fn refuse_repeats(kind: Str, names: [Text]) {
+  claim succeeds == every later in 0..names.size {
+    every earlier in 0..later {
+      unicode.name_key(names[earlier]) != unicode.name_key(names[later])
+    }
+  }
+
   var seen = Set<Text>()
   for name in names {
     if not seen.add(unicode.name_key(name)) {
