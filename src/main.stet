@@ -25,6 +25,10 @@ table Problem | exit_code: u8 {
 
 data Stop { problem: Problem, message: Text }
 
+// A file is only ever changed by the save that the claims on `run` cover.
+claim never uses files except [files.read, io.save]
+claim never uses io.save except [run]
+
 fn save(drawing: Str, out: Path, source: Path) {
   // The airfield's file is never overwritten.
   claim before io.save(saved, _, _) { io.is_same_file(saved, source) returned false }
@@ -40,6 +44,31 @@ fn run(options: Options) {
   // Whatever is saved has been compared with the file that was read.
   claim before io.save(saved, _, _) {
     io.is_same_file(saved, options.airfield.path()) returned false
+  }
+
+  // One file is read, and the report and the map both come from it and from its findings.
+  claim reading.read_airfield.calls.size <= 1
+  claim before reading.read_airfield(given) {
+    any io.read(from, _) returned contents { from == options.airfield.path() and given == contents }
+  }
+
+  claim if succeeds {
+    any reading.read_airfield(_) returned field {
+      io.printed() == report.report(field, field.findings()).bytes
+    }
+  }
+
+  claim before io.save(_, drawing, _) {
+    any reading.read_airfield(_) returned field {
+      drawing == sheet.draw(field, field.findings(), options.interval).bytes
+    }
+  }
+
+  // If a map was asked for, no report is printed until it's saved.
+  claim before io.write_stdout(_) {
+    if options.out is some(out) {
+      any io.save(saved, _, _) returned _ { saved == out.path() }
+    }
   }
 
   source = io.read(options.airfield.path()) catch e {
