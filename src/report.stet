@@ -3,6 +3,13 @@ import ./airfield { Airfield, Finding }
 import ./measures { plain }
 
 pub fn outcome(field: Airfield, finding: Finding) -> Text {
+  // Only what's clear is called clear.
+  claim result.starts_with("clear") == (finding.verdict is :clear(_))
+  claim result.starts_with("outside") == (finding.verdict is :outside)
+  claim if finding.verdict is :too_tall(_, excess) {
+    result == "too tall by {plain(excess)} {field.unit.symbol}"
+  }
+
   match finding.verdict {
     :clear(_) => "clear"
     :too_tall(_, excess) => "too tall by {plain(excess)} {field.unit.symbol}"
@@ -11,6 +18,13 @@ pub fn outcome(field: Airfield, finding: Finding) -> Text {
 }
 
 pub fn reason(field: Airfield, finding: Finding) -> Text {
+  // It names the surface that governs, with the height that it allows.
+  claim if finding.verdict.limit() is some(limit) {
+    result.contains(
+      ", and {field.surfaces[limit.surface].name} allows {limit.allowed} {field.unit.symbol}"
+    )
+  }
+
   unit = field.unit.symbol
   stands = "It stands {plain(finding.obstacle.height)} {unit}"
   limit = finding.verdict.limit() else return "{stands}."
@@ -20,6 +34,9 @@ pub fn reason(field: Airfield, finding: Finding) -> Text {
 
 // The number is the one that marks the obstacle on the map.
 fn line(field: Airfield, index: Size, finding: Finding) -> Text {
+  claim result.starts_with("{index + 1}. {finding.obstacle.name}: {outcome(field, finding)}.")
+  claim result.ends_with(reason(field, finding))
+
   "{index + 1}. {finding.obstacle.name}: {outcome(field, finding)}. {reason(field, finding)}"
 }
 
@@ -39,5 +56,12 @@ pub fn summary(findings: [Finding]) -> Text {
 }
 
 pub fn report(field: Airfield, findings: [Finding]) -> Text {
+  // It has those lines and the summary, and nothing else.
+  claim if findings.is_empty() {
+    result == "{summary(findings)}\n"
+  } else {
+    result == lines(field, findings).join("\n") + "\n{summary(findings)}\n"
+  }
+
   (lines(field, findings) + [summary(findings)]).join("\n") + "\n"
 }
