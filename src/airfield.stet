@@ -26,6 +26,22 @@ pub fn Surface.facets(self) -> List<Facet> {
 
 // Returns none if the surface isn't over this place.
 pub fn Surface.level_at(self, place: Point) -> Level? {
+  // Where a surface's own pieces overlap, as the sides of a strip and of a ramp can, the lowest
+  // counts.
+  claim if @shape is :flat(facets) {
+    (result is none) == every facet in facets { not facet.covers(place) }
+  }
+
+  claim if @shape is :flat(facets) and result is some(level) {
+    any lowest in facets {
+      lowest.covers(place)
+        and level == measures.level(lowest.elevation.at(place))
+        and every facet in facets {
+          if facet.covers(place) { not facet.elevation.at(place) < lowest.elevation.at(place) }
+        }
+    }
+  }
+
   elevation = try match @shape {
     :flat(facets) => facets.filter_map(facet => facet.elevation_at(place)).min()
     :round(round) => round.elevation_at(place)

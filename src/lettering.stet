@@ -104,6 +104,13 @@ fn runway_ends(map: Plan, field: Airfield, edit room: Room) -> List<Html> {
 
 // A level part has no contours, so its label gives its elevation. Returns none for a slope.
 fn level_of(cell: Cell) -> Int? {
+  claim (result is none) == (cell.roof.elevation.gradient.length() > 0.0)
+
+  // It's the greatest whole number that isn't above the part.
+  claim if result is some(whole) {
+    whole * 1_000_000 <= measures.level(cell.roof.elevation.constant) < (whole + 1) * 1_000_000
+  }
+
   if cell.roof.elevation.gradient.length() > 0.0 { return none }
   measures.level(cell.roof.elevation.constant).floor_div(measures.millionths)
 }

@@ -13,6 +13,9 @@ pub const millionths = 1_000_000
 // Taking the nearest millionth drops floating-point error, which could otherwise turn an exact 20
 // into 19.999…, and so into 19.
 pub fn level(elevation: F64) -> Level {
+  // The ranges above keep a surface well within 30 million units of the datum.
+  claim if elevation.abs() <= 3e7 { (F64(result) - elevation * 1_000_000.0).abs() <= 0.51 }
+
   nearest = (elevation * F64(millionths)).round().to_int() else panic("an elevation is finite")
   Level.of(nearest) else panic("the ranges of lengths and slopes limit an elevation")
 }
