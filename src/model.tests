@@ -107,3 +107,26 @@ pub fn elevation(written: Form, surface: form.Surface, x: F64, y: F64) -> F64? {
     }
   }
 }
+
+// The surface that governs a place, and its elevation there to the nearest millionth.
+pub data Roof { name: Text, elevation: F64 }
+
+pub fn roof(written: Form, x: F64, y: F64) -> Roof? {
+  var lowest: Roof? = none
+  for surface in written.surfaces {
+    own = (elevation(written, surface, x, y) else continue).round_to(6)
+    if lowest is some(rival) and rival.elevation <= own { continue }
+    lowest = Roof { name: surface.name(), elevation: own }
+  }
+
+  lowest
+}
+
+// The most whole units that fit between an obstacle's ground and its roof.
+pub fn allowed(obstacle: form.Obstacle, overhead: Roof) -> Int {
+  (overhead.elevation - number(obstacle.ground) + hair).floor().to_int() else panic("it's finite")
+}
+
+pub fn roof_over(written: Form, obstacle: form.Obstacle) -> Roof? {
+  roof(written, number(obstacle.x), number(obstacle.y))
+}

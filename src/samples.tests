@@ -66,3 +66,23 @@ fn random_ramp(edit rng: Rng, name: Str, end: Str) -> Text {
 fn random_reach(edit rng: Rng, top: Int) -> Text {
   pick(edit rng, ["\"top\": {top}", "\"width\": 400", "\"top\": {top}, \"width\": 250"])
 }
+
+// A random airfield with obstacles too. Some are on a runway or an edge, some are far outside, and
+// some stand on ground that's too high.
+pub fn with_obstacles(edit rng: Rng, count: Size) -> Text {
+  var obstacles = List<Text>()
+  for index in 0..count {
+    step = [0.0, 30.0, 50.0, 217.3, 1500.0][rng.below(5)]
+    x = F64(500_000 + rng.between(-2, 2) * 500) + step * F64(rng.between(-12, 12))
+    y = F64(6_000_000 + rng.between(-2, 2) * 500) + step * F64(rng.between(-12, 12))
+    ground = pick(edit rng, ["-7.25", "0", "5", "12.5", "44.999"])
+    height = pick(edit rng, ["0", "12.3", "32", "32.001", "40", "45"])
+    obstacles.push("""
+      \{"name": "Mast {index}", "x": {x.to_fixed(1)}, "y": {y.to_fixed(1)}, "ground": {ground},
+        "height": {height}}
+      """)
+  }
+
+  airfield = random_airfield(edit rng).replace("metres", pick(edit rng, ["metres", "feet"]))
+  airfield.replace(`"surfaces":`, "\"obstacles\": [{obstacles.join(", ")}], \"surfaces\":")
+}
