@@ -1,11 +1,12 @@
 // Measures the maps on a finished sheet by their own grid, and compares what a reader would find
 // there with the file and the plain model.
 import json
-import random
+import random { Rng }
 import ./form { Form }
 import ./geometry { Point }
 import ./measures { Coordinate, float }
-import ./printout { Panel, Ruler, blur, number }
+import ./model { Roof }
+import ./printout { Mark, Panel, Ruler, blur, number }
 import ./reading
 import ./samples { marlow }
 import ./sheet
@@ -23,6 +24,21 @@ fn Chart.to_paper(self, x: Coordinate, y: Coordinate) -> Point {
   Point { x: @east.to_pixel(float(x)), y: @north.to_pixel(float(y)) }
 }
 
+fn Chart.to_ground(self, spot: Point) -> Point {
+  Point { x: @east.to_value(spot.x), y: @north.to_value(spot.y) }
+}
+
+// Half of these are near a runway, where the surfaces are small.
+fn Chart.random_spot(self, edit rng: Rng) -> Point {
+  frame = @panel.only("rect.frame").box()
+  spot = frame.low.plus(Point { x: rng.float() * frame.size().x, y: rng.float() * frame.size().y })
+  if rng.below(2) == 0 { spot } else { spot.toward(@panel.only("path.runway").box().centre(), 0.8) }
+}
+
+// How many pixels a line may be from its true place. A drawn curve is within a unit of the true
+// one, which can move the line where a cone meets a ramp of nearly its slope by three.
+fn Chart.play(self) -> F64 { blur + 3.0 * @east.scale }
+
 // The overview is the first chart, and any close-up is the second.
 data Drawn { written: Form, sheet: Panel, charts: List<Chart> }
 
@@ -37,14 +53,25 @@ fn Drawn.unit(self) -> Str {
   if @written.unit == :feet { "ft" } else { "m" }
 }
 
-fn Drawn.check(self) {
+// What the model has over a spot on a chart.
+fn Drawn.roof(self, chart: Chart, spot: Point) -> Roof? {
+  place = chart.to_ground(spot)
+  model.roof(@written, place.x, place.y)
+}
+
+fn Drawn.check(self, seed: u32 = 0) {
+  var rng = random.new(seed)
   for chart in @charts {
     @check_scale(chart)
     @check_runways(chart)
     @check_obstacles(chart)
+    @check_verdict_colours(chart)
+    @check_areas(chart, edit rng)
+    @check_letters(chart)
   }
 
   @check_close_up()
+  @check_legend()
 }
 
 fn Drawn.check_scale(self, chart: Chart) {
@@ -90,7 +117,7 @@ fn Drawn.check_obstacles(self, chart: Chart) {
 }
 
 // The point that a label is about, which is where its line leads, or else where it stands.
-fn Chart.subject(self, label: printout.Mark) -> Point {
+fn Chart.subject(self, label: Mark) -> Point {
   for leader in @panel.all("path.leader") {
     if leader.lines[0][1].distance(label.place()) <= blur { return leader.place() }
   }
@@ -115,6 +142,74 @@ fn Drawn.check_close_up(self) {
   }
 }
 
+// Each surface is listed once, in order. Its colour is its own among the first twelve, and its
+// letter always is.
+fn Drawn.check_legend(self) {
+  legend = @sheet.legend()
+  expect legend.map(entry => entry.name) == @written.surfaces.map(surface => copy surface.name())
+  expect Set.of(legend.map(entry => entry.letter)).size == legend.size
+  expect Set.of(legend.first_items(12).map(entry => entry.colour)).size == min(legend.size, 12)
+  for entry in legend {
+    expect entry.governs == @charts[0].panel.all("path.area").any(area => area.words == entry.name)
+  }
+}
+
+// An area has the colour that the legend gives its surface, which is the one that governs there.
+fn Drawn.check_areas(self, chart: Chart, edit rng: Rng) {
+  legend = @sheet.legend()
+  areas = chart.panel.all("path.area")
+  for area in areas {
+    expect legend.any(entry => entry.name == area.words and entry.colour == @sheet.colour(area))
+  }
+
+  borders = chart.panel.all("path.border") + chart.panel.all("path.step")
+  for _ in 0..30 {
+    spot = chart.random_spot(edit rng)
+    if borders.any(border => border.distance(spot) <= chart.play()) { continue }
+    shown = areas.filter(area => area.encloses(spot)).map(area => area.words)
+    match @roof(chart, spot) {
+      some(roof) => expect shown == [roof.name]
+      none => expect shown.is_empty()
+    }
+  }
+}
+
+// A letter stands in, or points to, the area of the surface that the legend gives for it.
+fn Drawn.check_letters(self, chart: Chart) {
+  legend = @sheet.legend()
+  areas = chart.panel.all("path.area")
+  for key in chart.panel.all("text.key") {
+    if @written.runways.any(runway => runway.ends.any(end => end.name == key.words)) { continue }
+    entry = legend.first_where(entry => entry.letter == key.words.cut(' ').0)
+      else panic("{key.words} should be in the legend")
+    spot = chart.subject(key)
+    expect areas.any(area => {
+      area.words == entry.name and (area.encloses(spot) or area.distance(spot) <= blur)
+    })
+  }
+}
+
+// A dot, and the badge with its number, have the legend's colour for the obstacle's verdict.
+fn Drawn.check_verdict_colours(self, chart: Chart) {
+  colours = ["Clear", "Too tall", "Outside all surfaces"].map(meaning => {
+    @sheet.colour(@sheet.symbol(meaning))
+  })
+
+  expect Set.of(colours).size == 3
+  for index, obstacle in @written.obstacles {
+    expected = match model.roof_over(@written, obstacle) {
+      some(roof) if float(obstacle.height) <= F64(model.allowed(obstacle, roof)) => colours[0]
+      some(_) => colours[1]
+      none => colours[2]
+    }
+
+    for mark in chart.panel.all("circle.dot") + chart.panel.all("rect.badge") {
+      words = if mark.tag == "rect" { chart.panel.after(mark).words } else { mark.words }
+      if words.cut('.').0 == "{index + 1}" { expect @sheet.colour(mark) == expected }
+    }
+  }
+}
+
 test "the example's maps read true" {
   drawn = Drawn(marlow)
   drawn.check()
@@ -130,5 +225,5 @@ test "the example's maps read true" {
 test "any airfield's maps read true" (seed: u32) {
   set_time_limit(120s)
   var rng = random.new(seed)
-  Drawn(samples.with_obstacles(edit rng, 3)).check()
+  Drawn(samples.with_obstacles(edit rng, 3)).check(seed)
 }

@@ -34,6 +34,22 @@ pub fn Mark.distance(self, point: Point) -> F64 {
   nearest
 }
 
+// Whether a point is inside its outlines, which don't overlap.
+pub fn Mark.encloses(self, point: Point) -> Bool {
+  var is_inside = false
+  for line in @lines {
+    for index, from in line {
+      to = line[(index + 1) % line.size]
+      if (from.y > point.y) == (to.y > point.y) { continue }
+      if point.x < from.toward(to, (point.y - from.y) / (to.y - from.y)).x {
+        is_inside = not is_inside
+      }
+    }
+  }
+
+  is_inside
+}
+
 // The whole sheet, or one group in it, such as a map.
 pub data Panel { marks: List<Mark>, stylesheet: Text }
 
@@ -63,6 +79,22 @@ pub fn Panel.colour(self, mark: Mark) -> Text {
   colours = mark.styles.filter_map(style => between(@stylesheet, ".{style} \{ color: ", " }"))
   [colour] = colours else panic("a mark should have one colour")
   colour
+}
+
+pub data Entry { letter: Text, name: Text, colour: Text, governs: Bool }
+
+pub fn Panel.legend(self) -> List<Entry> {
+  @around_each("rect.area").map(entry => {
+    [swatch, letter, meaning] = entry.marks else panic("an entry is a swatch, a letter and a name")
+    name = meaning.words.trim_suffix(" (governs no area)")
+    Entry { letter: letter.words, name, colour: @colour(swatch), governs: name == meaning.words }
+  })
+}
+
+// The sample that the legend gives this meaning.
+pub fn Panel.symbol(self, meaning: Str) -> Mark {
+  words = @marks.first_where(mark => mark.words == meaning) else panic("there's no {meaning}")
+  @marks.first_where(mark => mark.groups == words.groups) else panic("the words are in their group")
 }
 
 // What comes after the first `start`, and before the next `end`.
