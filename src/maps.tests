@@ -39,6 +39,8 @@ fn Chart.random_spot(self, edit rng: Rng) -> Point {
 // one, which can move the line where a cone meets a ramp of nearly its slope by three.
 fn Chart.play(self) -> F64 { blur + 3.0 * @east.scale }
 
+fn Chart.borders(self) -> List<Mark> { [@panel.only("path.border"), @panel.only("path.step")] }
+
 // The overview is the first chart, and any close-up is the second.
 data Drawn { written: Form, sheet: Panel, charts: List<Chart> }
 
@@ -59,6 +61,28 @@ fn Drawn.roof(self, chart: Chart, spot: Point) -> Roof? {
   model.roof(@written, place.x, place.y)
 }
 
+// Whether the model has this elevation at a spot. A contour can run along the very edge of a slope,
+// and a slope can be a sliver, so this comes at the spot from each side, by long and short steps.
+fn Drawn.reaches(self, chart: Chart, spot: Point, elevation: F64) -> Bool {
+  var steepest: F64 = 0.0, reached = List<F64>()
+  for step in [chart.play(), blur] {
+    for eighth in 0..8 {
+      angle = F64(eighth * 45).to_radians()
+      aside = Point { x: angle.cos(), y: angle.sin() }.times(step)
+      near = @roof(chart, spot.plus(aside)) else continue
+      far = @roof(chart, spot.plus(aside.times(2.0))) else continue
+      if near.name != far.name { continue }
+      steepest = max(steepest, (far.elevation - near.elevation).abs() / step)
+      reached.push(2.0 * near.elevation - far.elevation)
+
+      // The flat pieces of a cone are up to a twentieth of a unit below it.
+      if reached.any(found => found.is_near(elevation, 0.05 + steepest * blur)) { return true }
+    }
+  }
+
+  false
+}
+
 fn Drawn.check(self, seed: u32 = 0) {
   var rng = random.new(seed)
   for chart in @charts {
@@ -68,6 +92,8 @@ fn Drawn.check(self, seed: u32 = 0) {
     @check_verdict_colours(chart)
     @check_areas(chart, edit rng)
     @check_letters(chart)
+    @check_contours(chart, edit rng)
+    @check_no_contour_is_missing(chart, edit rng)
   }
 
   @check_close_up()
@@ -162,11 +188,11 @@ fn Drawn.check_areas(self, chart: Chart, edit rng: Rng) {
     expect legend.any(entry => entry.name == area.words and entry.colour == @sheet.colour(area))
   }
 
-  borders = chart.panel.all("path.border") + chart.panel.all("path.step")
+  borders = chart.borders()
   for _ in 0..30 {
     spot = chart.random_spot(edit rng)
     if borders.any(border => border.distance(spot) <= chart.play()) { continue }
-    shown = areas.filter(area => area.encloses(spot)).map(area => area.words)
+    shown = areas.filter(area => area.paints(spot)).map(area => area.words)
     match @roof(chart, spot) {
       some(roof) => expect shown == [roof.name]
       none => expect shown.is_empty()
@@ -183,9 +209,7 @@ fn Drawn.check_letters(self, chart: Chart) {
     entry = legend.first_where(entry => entry.letter == key.words.cut(' ').0)
       else panic("{key.words} should be in the legend")
     spot = chart.subject(key)
-    expect areas.any(area => {
-      area.words == entry.name and (area.encloses(spot) or area.distance(spot) <= blur)
-    })
+    expect areas.any(area => area.words == entry.name and area.paints(spot))
   }
 }
 
@@ -210,6 +234,65 @@ fn Drawn.check_verdict_colours(self, chart: Chart) {
   }
 }
 
+// The spacing of the contours, as the note below the map gives it.
+fn Drawn.interval(self, chart: Chart) -> F64 {
+  note = chart.panel.only("text.note").words
+  number(printout.between(note, "Contours every ", " {@unit()}. ") else panic("{note} is wrong"))
+}
+
+// A label stands on a contour, and gives the model's elevation there. Every contour, labelled or
+// not, is at a multiple of the stated interval.
+fn Drawn.check_contours(self, chart: Chart, edit rng: Rng) {
+  contours = chart.panel.only("path.contour")
+  interval = @interval(chart)
+  for label in chart.panel.all("text.elevation") {
+    expect contours.distance(label.place()) <= blur
+    expect number(label.words) % interval == 0.0
+    expect @reaches(chart, label.place(), number(label.words))
+  }
+
+  borders = chart.borders()
+  for _ in 0..20 {
+    line = rng.choice(contours.lines) else break
+    start = rng.below(line.size - 1)
+    spot = line[start].toward(line[start + 1], rng.float())
+    if borders.any(border => border.distance(spot) <= chart.play()) { continue }
+    roof = @roof(chart, spot) else panic("a contour should be under a surface")
+    expect @reaches(chart, spot, (roof.elevation / interval).round() * interval)
+  }
+}
+
+// Walks up or down the model's slope from random spots to the nearest multiple of the interval.
+// Unless the slope ends first, there has to be a contour there.
+fn Drawn.check_no_contour_is_missing(self, chart: Chart, edit rng: Rng) {
+  contours = chart.panel.only("path.contour")
+  interval = @interval(chart)
+  for _ in 0..30 {
+    start = chart.random_spot(edit rng)
+    here = @roof(chart, start) else continue
+    right = @roof(chart, start.plus(Point { x: 0.1, y: 0.0 })) else continue
+    below = @roof(chart, start.plus(Point { x: 0.0, y: 0.1 })) else continue
+    slope =
+      Point { x: right.elevation - here.elevation, y: below.elevation - here.elevation }.times(10.0)
+    if slope.length() == 0.0 { continue }
+
+    wanted = (here.elevation / interval).round() * interval
+    spot = start.plus(slope.times((wanted - here.elevation) / slope.dot(slope)))
+    if not chart.panel.only("rect.frame").box().has(spot) { continue }
+    lower = @roof(chart, spot.minus(slope.unit().times(blur))) else continue
+    higher = @roof(chart, spot.plus(slope.unit().times(blur))) else continue
+    is_crossed = lower.elevation < wanted < higher.elevation
+    if is_crossed and not chart.borders().any(border => border.distance(spot) <= chart.play()) {
+      expect contours.distance(spot) <= chart.play()
+    }
+  }
+}
+
+// The distinct labels that match, in order.
+fn Chart.labels(self, selector: Str) -> List<Text> {
+  Set.of(@panel.all(selector).map(label => label.words)).keys().sorted()
+}
+
 test "the example's maps read true" {
   drawn = Drawn(marlow)
   drawn.check()
@@ -220,10 +303,28 @@ test "the example's maps read true" {
   for name in ["08", "26", "14", "32"] {
     expect near.panel.all("text.key").count(key => key.words == name) == 1
   }
+
+  expect whole.labels("text.elevation") == List.filled_by(12, step => "{140 + step * 10}")
+  expect near.labels("text.elevation") == List.filled_by(10, step => "{100 + step * 5}")
+}
+
+test "contours are as far apart as was asked" {
+  interval = each(1, 7, 1000)
+  drawn = Drawn(marlow, interval)
+  drawn.check()
+  expect drawn.charts.all(chart => drawn.interval(chart) == F64(interval))
+}
+
+fn check_random_airfield(seed: u32) {
+  var rng = random.new(seed)
+  Drawn(samples.with_obstacles(edit rng, 3)).check(seed)
 }
 
 test "any airfield's maps read true" (seed: u32) {
   set_time_limit(120s)
-  var rng = random.new(seed)
-  Drawn(samples.with_obstacles(edit rng, 3)).check(seed)
+  check_random_airfield(seed)
+}
+
+test "a crack between two cells, and a contour on a sliver, read true" {
+  check_random_airfield(each(4_256_484_158, 1_347_651_501))
 }

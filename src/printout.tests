@@ -34,8 +34,9 @@ pub fn Mark.distance(self, point: Point) -> F64 {
   nearest
 }
 
-// Whether a point is inside its outlines, which don't overlap.
-pub fn Mark.encloses(self, point: Point) -> Bool {
+// Whether a point is inside its outlines, which don't overlap, or on one. They're stroked, which
+// covers the cracks that rounding leaves between them.
+pub fn Mark.paints(self, point: Point) -> Bool {
   var is_inside = false
   for line in @lines {
     for index, from in line {
@@ -47,7 +48,7 @@ pub fn Mark.encloses(self, point: Point) -> Bool {
     }
   }
 
-  is_inside
+  is_inside or @distance(point) <= blur
 }
 
 // The whole sheet, or one group in it, such as a map.
