@@ -92,6 +92,7 @@ fn Drawn.check(self, seed: u32 = 0) {
     @check_verdict_colours(chart)
     @check_areas(chart, edit rng)
     @check_letters(chart)
+    @check_levels(chart)
     @check_contours(chart, edit rng)
     @check_no_contour_is_missing(chart, edit rng)
   }
@@ -234,6 +235,22 @@ fn Drawn.check_verdict_colours(self, chart: Chart) {
   }
 }
 
+// A level area's label is the model's elevation there, rounded down.
+fn Drawn.check_levels(self, chart: Chart) {
+  for key in chart.panel.all("text.key") {
+    stated = number(key.words.cut_text(" · level at ").1 else continue)
+    spot = chart.subject(key)
+    roof = @roof(chart, spot) else panic("{key.words} should be under a surface")
+    expect stated <= roof.elevation < stated + 1.0
+
+    // Unless a line leads from it, a label speaks for the ground that it's written over.
+    reach = if spot == key.place() { 30.0 } else { blur }
+    for (x, y) in [(reach, 0.0), (-reach, 0.0), (0.0, blur), (0.0, -blur)] {
+      expect @roof(chart, spot.plus(Point { x, y })) == roof
+    }
+  }
+}
+
 // The spacing of the contours, as the note below the map gives it.
 fn Drawn.interval(self, chart: Chart) -> F64 {
   note = chart.panel.only("text.note").words
@@ -293,6 +310,10 @@ fn Chart.labels(self, selector: Str) -> List<Text> {
   Set.of(@panel.all(selector).map(label => label.words)).keys().sorted()
 }
 
+fn Chart.level_labels(self) -> List<Text> {
+  @labels("text.key").filter(words => words.contains("level"))
+}
+
 test "the example's maps read true" {
   drawn = Drawn(marlow)
   drawn.check()
@@ -304,6 +325,8 @@ test "the example's maps read true" {
     expect near.panel.all("text.key").count(key => key.words == name) == 1
   }
 
+  expect whole.level_labels() == ["C · level at 246", "D · level at 254", "J · level at 145"]
+  expect near.level_labels() == ["A · level at 104", "A · level at 96", "J · level at 145"]
   expect whole.labels("text.elevation") == List.filled_by(12, step => "{140 + step * 10}")
   expect near.labels("text.elevation") == List.filled_by(10, step => "{100 + step * 5}")
 }
@@ -314,6 +337,28 @@ test "contours are as far apart as was asked" {
   drawn.check()
   expect drawn.charts.all(chart => drawn.interval(chart) == F64(interval))
 }
+
+test "a level area's label is rounded down, below the datum too" {
+  (elevation, label) = each(("144.999", "144"), ("145.001", "145"), ("-0.001", "-1"))
+  drawn = Drawn(marlow.replace(`"elevation": 145`, "\"elevation\": {elevation}"))
+  drawn.check()
+  expect drawn.charts[0].level_labels().has("J · level at {label}")
+}
+
+test "a short level section's label isn't written over the slopes beside it" {
+  drawn = Drawn("""
+    \{"name": "Terrace", "unit": "metres", "runways": [
+      \{"name": "R", "ends": [\{"name": "09", "x": 0, "y": 0, "elevation": 100},
+        \{"name": "27", "x": 2000, "y": 0, "elevation": 104}]}],
+     "surfaces": [\{"kind": "ramp", "name": "Ramp", "end": "27", "width": 600, "splay": "15%",
+      "sections": [\{"length": 3000, "slope": "3.33%"}, \{"length": 60, "slope": "0%"},
+        \{"length": 3000, "slope": "3.33%"}]}]}
+    """)
+  drawn.check()
+  expect drawn.charts[0].level_labels() == ["A · level at 203"]
+}
+
+test "a level label isn't put on a sliver at the edge of its area" { check_random_airfield(100) }
 
 fn check_random_airfield(seed: u32) {
   var rng = random.new(seed)
