@@ -95,6 +95,7 @@ fn Drawn.check(self, seed: u32 = 0) {
     @check_levels(chart)
     @check_contours(chart, edit rng)
     @check_no_contour_is_missing(chart, edit rng)
+    @check_borders(chart, edit rng)
   }
 
   @check_close_up()
@@ -260,7 +261,7 @@ fn Drawn.interval(self, chart: Chart) -> F64 {
 // A label stands on a contour, and gives the model's elevation there. Every contour, labelled or
 // not, is at a multiple of the stated interval.
 fn Drawn.check_contours(self, chart: Chart, edit rng: Rng) {
-  contours = chart.panel.only("path.contour")
+  contours = chart.panel.only("path." + @sheet.symbol("Contour").styles[0])
   interval = @interval(chart)
   for label in chart.panel.all("text.elevation") {
     expect contours.distance(label.place()) <= blur
@@ -302,6 +303,33 @@ fn Drawn.check_no_contour_is_missing(self, chart: Chart, edit rng: Rng) {
     if is_crossed and not chart.borders().any(border => border.distance(spot) <= chart.play()) {
       expect contours.distance(spot) <= chart.play()
     }
+  }
+}
+
+// Closes in on where the model's surface changes between random spots. A line has to be there, in
+// the style that the legend gives for a jump, or for two surfaces that meet.
+fn Drawn.check_borders(self, chart: Chart, edit rng: Rng) {
+  jumps = chart.panel.only("path." + @sheet.symbol("Limit jumps or ends").styles[0])
+  meetings = chart.panel.only("path." + @sheet.symbol("Surfaces meet").styles[0])
+  for _ in 0..6 {
+    var from = chart.random_spot(edit rng), to = chart.random_spot(edit rng)
+    start = @roof(chart, from)?.name
+    if @roof(chart, to)?.name == start { continue }
+    while from.distance(to) > 0.001 * chart.east.scale {
+      middle = from.toward(to, 0.5)
+      if @roof(chart, middle)?.name == start { from = middle } else { to = middle }
+    }
+
+    jump = match (@roof(chart, from), @roof(chart, to)) {
+      (some(one), some(other)) => (one.elevation - other.elevation).abs()
+      else => F64.infinity()
+    }
+
+    expect chart.borders().any(border => border.distance(from) <= chart.play())
+
+    // Near a corner, a slight jump can be within the play of none at all.
+    if jump > 1.0 { expect jumps.distance(from) <= chart.play() }
+    if jump < 0.000_2 { expect meetings.distance(from) <= chart.play() }
   }
 }
 
