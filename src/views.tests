@@ -1,0 +1,224 @@
+// Measures the side views on a finished sheet by their own axes, and compares what a reader would
+// find there with the file, the report and the plain model.
+import json
+import random { Rng }
+import ./form { Form, Obstacle }
+import ./geometry { Point, Segment }
+import ./measures { float, plain }
+import ./model { Roof }
+import ./printout { Entry, Panel, Ruler, between, blur, number }
+import ./reading
+import ./report
+import ./samples { marlow }
+import ./sheet
+
+data View { panel: Panel, along: Ruler, up: Ruler, written: Form, obstacle: Obstacle }
+
+fn check_views(source: Str, seed: u32 = 0) {
+  var rng = random.new(seed)
+  field = reading.read_airfield(source) catch e { panic("{e.message}") }
+  written = json.decode<Form>(source) catch e { panic("{e}") }
+  lines = report.report(field, field.findings()).lines().map(line => copy line)
+  whole = printout.read(sheet.draw(field, field.findings(), 1000))
+  panels = whole.around_each("rect.earth")
+  expect panels.size == written.obstacles.size
+  for index, panel in panels {
+    view = View {
+      panel,
+      along: Ruler.through(panel.bottom_ticks("path.border")),
+      up: Ruler.through(panel.left_ticks()),
+      written,
+      obstacle: written.obstacles[index],
+    }
+
+    expect view.heading() == lines[index]
+    view.check_axes()
+    view.check_obstacle()
+    view.check_limit()
+    view.check_air(whole.legend(), edit rng)
+    view.check_names(whole.legend())
+    view.check_dashes()
+  }
+
+  check_layout(whole)
+}
+
+// The words above the view, put together as the report has them.
+fn View.heading(self) -> Text {
+  [badge, name, outcome, reason] = ["number", "name", "outcome", "note"].map(style => {
+    @panel.only("text.{style}").words
+  }) else panic("four")
+
+  "{badge}. {name}: {outcome}. {reason}"
+}
+
+fn View.caption(self) -> Text {
+  @panel.all("text.axis").first_where(mark => mark.styles.size == 1)?.words else panic("no caption")
+}
+
+fn View.check_axes(self) {
+  expect @along.scale > 0.0 and @along.fits(@panel.bottom_ticks("path.border"))
+  expect @up.scale < 0.0 and @up.fits(@panel.left_ticks())
+  expect @caption().contains(", in {@written.unit.name}. ")
+  stretch = @caption().cut_text("×").1 else panic("the caption should give the stretch")
+  measured = -@up.scale / @along.scale
+  expect number(stretch.trim_suffix(".")).is_near(measured, 0.05 + measured / 1000.0)
+}
+
+fn View.place(self) -> Point { Point { x: float(@obstacle.x), y: float(@obstacle.y) } }
+
+fn centre_line(runway: form.Runway) -> Segment {
+  [from, to] = runway.ends.map(end => Point { x: float(end.x), y: float(end.y) }) else panic("two")
+  Segment { from, to }
+}
+
+// The centre line of the runway that the caption names.
+fn View.runway(self) -> Segment {
+  name = between(@caption(), "from runway ", ", in ")
+  centre_line(@written.runways.first_where(runway => runway.name == name) else panic("no runway"))
+}
+
+// The place on the ground that an x on the paper stands for.
+fn View.ground_at(self, x: F64) -> Point {
+  runway = @runway()
+  start = runway.nearest(@place())
+  is_on_runway = start.distance(@place()) <= 0.000_001
+  way = if is_on_runway {
+    runway.to.minus(runway.from).turned_left()
+  } else {
+    @place().minus(start)
+  }
+
+  start.plus(way.unit().times(@along.to_value(x)))
+}
+
+// The tower stands at its distance from the nearest runway, and reaches from its ground to its top.
+fn View.check_obstacle(self) {
+  distance = @runway().distance(@place())
+  expect @written.runways.all(runway => centre_line(runway).distance(@place()) >= distance - 1e-6)
+
+  tower = @panel.all("path.mast")[0].box()
+  ground = float(@obstacle.ground)
+  expect tower.centre().x.is_near(@along.to_pixel(distance), blur)
+  expect tower.high.y.is_near(@up.to_pixel(ground), blur)
+  expect tower.low.y.is_near(@up.to_pixel(ground + float(@obstacle.height)), blur)
+  expect @panel.only("rect.earth").box().low.y.is_near(tower.high.y, blur)
+  expect @panel.only("text.elevation").words == "ground at {plain(@obstacle.ground)}"
+
+  plot = @panel.only("rect.frame").box()
+  expect plot.low.y < tower.low.y and tower.high.y < plot.high.y
+}
+
+// A bar marks the allowed height, and all of the tower that's above it is red.
+fn View.check_limit(self) {
+  red = @panel.all("path.mast.tall")
+  stated = @panel.all("text.key").map(key => key.words).filter(words => words.ends_with(" allowed"))
+  roof = model.roof_over(@written, @obstacle) else {
+    expect red.is_empty() and stated.is_empty() and @panel.all("path.rule").is_empty()
+    return
+  }
+
+  allowed = model.allowed(@obstacle, roof)
+  expect stated == ["{allowed} {if @written.unit == :feet { "ft" } else { "m" }} allowed"]
+  bar = @panel.only("path.rule").place().y
+  expect bar.is_near(@up.to_pixel(float(@obstacle.ground) + F64(allowed)), blur)
+
+  tower = @panel.all("path.mast")[0].box()
+  expect red.size == if float(@obstacle.height) > F64(allowed) { 1 } else { 0 }
+  for part in red {
+    expect part.box().low == tower.low and part.box().high.y == min(bar, tower.high.y)
+  }
+}
+
+fn View.roof(self, x: F64) -> Roof? {
+  place = @ground_at(x)
+  model.roof(@written, place.x, place.y)
+}
+
+// The air is coloured down to the model's lowest surface, in the legend's colour for that surface.
+fn View.check_air(self, legend: [Entry], edit rng: Rng) {
+  plot = @panel.only("rect.frame").box()
+  fills = @panel.all("path.area")
+  ends = fills.flat_map(fill => [fill.box().low.x, fill.box().high.x])
+  edges = @panel.all("path.step")
+  for _ in 0..30 {
+    x = plot.low.x + 1.0 + rng.float() * (plot.size().x - 2.0)
+
+    // The slice is sampled at about every pixel, so it's only exact where that stretch is straight.
+    // A sliver can lie between the three places that are tried here, but it then ends a fill.
+    if ends.any(end => end.is_near(x, 0.55)) { continue }
+    near = [-1.0, 0.0, 1.0].map(aside => @roof(x + aside))
+    if near.any(roof => roof?.name != near[1]?.name) { continue }
+    over = fills.filter(fill => fill.box().low.x < x < fill.box().high.x)
+    [some(before), some(roof), some(after)] = near else {
+      expect over.is_empty()
+      continue
+    }
+
+    [left, y, right] =
+      [before, roof, after].map(each_roof => @up.to_pixel(each_roof.elevation)) else panic("three")
+    if not y.is_near((left + right) / 2.0, 0.01) { continue }
+    colour = legend.first_where(entry => entry.name == roof.name)?.colour
+    expect over.size == 1 and @panel.colour(over[0]) == colour
+    expect over[0].distance(Point { x, y }) <= 2.0 * blur
+      and over[0].box().low.y.is_near(plot.low.y, blur)
+    expect edges.any(edge => edge.distance(Point { x, y }) <= 2.0 * blur)
+  }
+}
+
+// A name or a letter in the air is that of the surface whose colour it's written on.
+fn View.check_names(self, legend: [Entry]) {
+  for key in @panel.all("text.key.centred") {
+    entry = legend.first_where(entry => entry.name == key.words or entry.letter == key.words)
+      else panic("{key.words} should be in the legend")
+    expect entry.name == @roof(key.place().x)?.name
+  }
+}
+
+// Each corner of a dashed line is on one of the surfaces, unless it's cut off at the plot's top.
+fn View.check_dashes(self) {
+  top = @panel.only("rect.frame").box().low.y
+  for corner in @panel.all("path.hidden").flat_map(dashes => dashes.lines.flat_map(line => line)) {
+    if corner.y.is_near(top, blur) { continue }
+    expect @written.surfaces.any(surface => @is_on(surface, corner))
+  }
+}
+
+// A corner can be at a surface's very edge, or on a sliver, so this comes at it from each side, by
+// long and short steps.
+fn View.is_on(self, surface: form.Surface, corner: Point) -> Bool {
+  [-blur, blur, -blur / 10.0, blur / 10.0].any(step => {
+    [near, far] = [step, 2.0 * step].filter_map(aside => {
+      place = @ground_at(corner.x + aside)
+      @up.to_pixel(try model.elevation(@written, surface, place.x, place.y))
+    }) else return false
+
+    corner.y.is_near(2.0 * near - far, 2.0 * blur + ((far - near) / step).abs() * blur)
+  })
+}
+
+// No map or view is drawn over another, or off the paper.
+fn check_layout(whole: Panel) {
+  paper = whole.only("rect.paper").box()
+  frames = whole.all("rect.frame").map(frame => frame.box())
+  for index, frame in frames {
+    expect paper.has(frame.low) and paper.has(frame.high)
+    expect frames[..index].all(other => other.high.y < frame.low.y or other.high.x < frame.low.x)
+  }
+}
+
+test "the example's side views read true" { check_views(marlow) }
+
+fn check_random_airfield(seed: u32) {
+  var rng = random.new(seed)
+  check_views(samples.with_obstacles(edit rng, 3), seed)
+}
+
+test "any airfield's side views read true" (seed: u32) {
+  set_time_limit(120s)
+  check_random_airfield(seed)
+}
+
+test "a dashed line that ends right at its surface's edge, and slivers, read true" {
+  check_random_airfield(each(812_620_994, 1_228_431_665, 1_725_676_634, 1_792_931_920))
+}
