@@ -34,6 +34,22 @@ test "a mistake in an entry is refused with its place" {
   expect refusal(`"metres"`, `"yards"`) == `"unit": must be metres or feet`
 }
 
+test "a slope that would never end is refused" {
+  expect refusal(`"1 in 7", "top": 145`, `"1 in 7"`) == `"surfaces[7]": needs a top or a width`
+  expect refusal(`"slope": "5%"`, `"slope": "0%"`) == `"surfaces[10].slope": can't be level`
+}
+
+test "a name can't be blank or break its line, in any script" {
+  expect refusal("Hospital crane", `\u00a0\u3000`) == `"obstacles[2].name": can't be blank`
+  expect refusal("Hospital crane", each(`a\rb`, `a\u0085b`, `a\u2028b`, `a\u202eb`))
+    == `"obstacles[2].name": can't hold control characters`
+}
+
+test "with no surfaces, an airfield is refused, since every obstacle would seem outside" {
+  (runways, _) = marlow.cut_text(`"surfaces"`)
+  expect refusal(marlow, runways + `"surfaces": []}`) == "needs at least one surface"
+}
+
 test "a list that a surface needs can't be empty" {
   expect refusal(`[{"length": 15000, "slope": "2%"}]`, "[]")
     == `"surfaces[4]": needs at least one section`

@@ -1,4 +1,6 @@
-import server/scenarios { CommandResult, read_file, run_command, write_file }
+import server/scenarios {
+  CommandResult, check_all_or_nothing, read_file, run_command, start_command, write_file,
+}
 import ./samples { marlow }
 
 fn with_tool(scene: fn()) {
@@ -66,6 +68,32 @@ test "the map never replaces the airfield's file" with scenarios {
     expect run_command("marlow.json --out ./marlow.json")
       == CommandResult { exit_code: 2, stderr: "heightmap: --out names the airfield's own file\n" }
     expect read_file("marlow.json") == marlow
+  })
+}
+
+test "a map is saved whole or not at all" with scenarios {
+  set_time_limit(120s)
+  with_tool(() => {
+    (surfaces, _) = marlow.cut_text(`{"kind": "strip", "name": "Strip 14/32"`)
+    write_file("small.json", surfaces.trim_end().trim_suffix(",") + "]}")
+    write_file("map.svg", "the old map")
+    check_all_or_nothing("small.json --out map.svg")
+  })
+}
+
+test "an interval that isn't a positive whole number is refused" with scenarios {
+  with_tool(() => {
+    result = run_command("marlow.json --out map.svg --interval {each("0", "-5", "2.5")}")
+    expect result.exit_code == 2 and result.stdout == "" and read_file("map.svg") is none
+  })
+}
+
+test "a report that can't be printed is a failure" with scenarios {
+  with_tool(() => {
+    tool = start_command("marlow.json")
+    tool.close_output()
+    expect tool.wait_for_exit(10s) == 3
+    expect tool.stderr().starts_with("heightmap: the report is incomplete: ")
   })
 }
 

@@ -35,6 +35,55 @@ test "a name that leads nowhere is refused" {
     == `surface "Conical": no shelf is named "Conical"`
 }
 
+test "a reference has to spell its name exactly" {
+  expect refusal(`"name": "14/32"`, `"name": "14/32 "`)
+    == `surface "Strip 14/32": no runway is named "14/32"`
+  expect refusal(`"end": "14"`, `"end": " 14"`)
+    == `surface "Approach 14": no runway end is named " 14"`
+  expect refusal(`["Strip 14/32"`, `["strip 14/32"`)
+    == `surface "Transitional 14/32": no strip or ramp is named "strip 14/32"`
+  expect refusal(`"around": "Inner horizontal"`, `"around": "inner horizontal"`)
+    == `surface "Conical": no shelf is named "inner horizontal"`
+
+  lettered = marlow.replace(`"14/32"`, `"Grass"`).replace(`"runway": "Grass"`, `"runway": "grass"`)
+  expect read_airfield(lettered) fails Mistake { .. }
+}
+
+// A field that may be left out would otherwise take its default, and the limit would be wrong.
+test "misspelling any one field of the example gets it refused" {
+  for index in 0..marlow.size {
+    if not marlow.bytes[index..].starts_with(`":`) { continue }
+    expect read_airfield(concat([
+      marlow.bytes[..index],
+      "q",
+      marlow.bytes[index..],
+    ])) fails Mistake { .. }
+  }
+}
+
+test "a figure that's missing, or given twice, isn't guessed at" {
+  (field, place) = each(
+    (`, "elevation": 104`, "runways[0].ends[1].elevation"),
+    (`, "x": 432160`, "runways[0].ends[1].x"),
+    (`, "y": 5620405`, "runways[0].ends[1].y"),
+    (`, "width": 80`, "surfaces[1].width"),
+    (`, "width": 180`, "surfaces[4].width"),
+    (`, "slope": "2.5%"`, "surfaces[2].sections[1].slope"),
+    (`"length": 3600, `, "surfaces[2].sections[1].length"),
+    (`"slope": "1 in 7", `, "surfaces[7].slope"),
+    (`, "radius": 4000`, "surfaces[9].radius"),
+    (`, "slope": "5%"`, "surfaces[10].slope"),
+    (`, "x": 433500`, "obstacles[0].x"),
+    (`, "y": 5620700`, "obstacles[0].y"),
+    (`, "ground": 102.5`, "obstacles[0].ground"),
+    (`, "height": 38`, "obstacles[0].height"),
+    (`"unit": "metres",`, "unit"),
+  )
+
+  expect refusal(field, "") == "\"{place}\": is needed"
+  expect refusal(field, field + field) == "\"{place}\": appears twice"
+}
+
 test "a name that's used twice is refused" {
   expect refusal("Harbour crane", "hospital crane ")
     == `more than one obstacle is named "hospital crane "`
