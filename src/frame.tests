@@ -17,3 +17,15 @@ test "the overview holds the surfaces and nearby obstacles, but not a far one" {
   expect overview(far) == overview(field)
   expect close_up(far, overview(far)) is not none
 }
+
+test "the overview grows to take in an obstacle that's just beyond the surfaces" {
+  field = reading.read_airfield(marlow.replace("440500", "452000"))
+  expect overview(field).ground.has(field.obstacles[5].place)
+}
+
+test "there's a close-up only if it's at least one and a half times as large" {
+  field = reading.read_airfield(marlow)
+  near = close_up(field, overview(field)) else panic("the example has a close-up")
+  expect close_up(field, Frame { ..near, scale: near.scale / 1.51 }) == near
+  expect close_up(field, Frame { ..near, scale: near.scale / 1.49 }) is none
+}

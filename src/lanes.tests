@@ -64,3 +64,19 @@ test "sides can end at a width" {
   expect over(facets, 1000.0, 200.0) == 115.0
   expect over(facets, 1000.0, 200.001) is none
 }
+
+test "a ramp that's widest right at a section's end gets no extra piece from rounding" {
+  for percent in 1..=30 {
+    lane = ramp(east.place, west.place, Ramp {
+      offset: 60.0,
+      elevation: 110.0,
+      width: 300.0,
+      splay: F64(percent) / 100.0,
+      max_width: F64(300 + 60 * percent),
+      sections: [Section { length: 3000.0, slope: 0.02 }, Section { length: 1000.0, slope: 0.0 }],
+    })
+
+    expect lane.facets().size == 2
+    expect over(lane.facets(), 5060.0, F64(150 + 30 * percent)) == 170.0
+  }
+}

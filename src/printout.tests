@@ -114,7 +114,7 @@ pub fn read(drawing: Str) -> Panel {
   var marks = List<Mark>(), open = List<Group>()
   for id, piece in body.split('<').list() {
     (element, some(after)) = piece.cut('>') else continue
-    words = after.trim_suffix("\n")
+    words = after.trim_suffix("\n").replace("&#39;", "'")
     match element.cut(' ').0 {
       "g" => open.push(Group {
         id,

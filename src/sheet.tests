@@ -1,7 +1,8 @@
 import random
 import ./airfield { Obstacle }
+import ./printout
 import ./reading
-import ./samples
+import ./samples { marlow }
 
 test "any airfield can be drawn, with an obstacle anywhere" (seed: u32) {
   set_time_limit(120s)
@@ -13,4 +14,45 @@ test "any airfield can be drawn, with an obstacle anywhere" (seed: u32) {
   drawing = draw(field, field.findings(), none)
   expect drawing.count(">Mast</text>") == 1
   expect not drawing.contains("NaN") and not drawing.contains("inf")
+}
+
+fn read_back(source: Str) -> printout.Panel {
+  field = reading.read_airfield(source)
+  printout.read(draw(field, field.findings(), none))
+}
+
+test "the heading gives the airfield's name, its unit and the tally" {
+  unit = each("metres", "feet")
+  sheet = read_back(marlow.replace("metres", unit))
+  expect sheet.marks[1..4].map(mark => mark.words) == [
+    "Marlow Regional Airport: height limits",
+    "Contours give the elevation, in {unit}, that nothing may rise above. Take off the ground's elevation to get the allowed height.",
+    "6 obstacles: 3 clear, 2 too tall, 1 outside.",
+  ]
+}
+
+test "no entry in the legend is drawn over another" {
+  entries = read_back(marlow).around_each("rect.area")
+  for index, entry in entries {
+    corner = entry.marks[0].place()
+    for earlier in entries[..index] {
+      [sample, _, name] = earlier.marks else panic("an entry has three parts")
+      end_of_name = name.place().x + labels.size_of(name.words).x
+      expect sample.box().high.y < corner.y or end_of_name < corner.x
+    }
+  }
+}
+
+// The tests that read a sheet back take these for granted.
+test "the stylesheet fills an area with its colour, and anchors text where it's placed" {
+  stylesheet = read_back(marlow).stylesheet
+  for rule in [
+    `.area { fill: currentColor; stroke: currentColor;`,
+    `.dot, .badge { fill: currentColor;`,
+    `.mast.tall { stroke: currentColor;`,
+    `.centred { text-anchor: middle }`,
+    `.right { text-anchor: end }`,
+  ] {
+    expect stylesheet.contains(rule)
+  }
 }

@@ -38,6 +38,8 @@ fn check_views(source: Str, seed: u32 = 0) {
     view.check_air(whole.legend(), edit rng)
     view.check_names(whole.legend())
     view.check_dashes()
+    view.check_no_dash_is_missing(edit rng)
+    view.check_verdict_colour(whole)
   }
 
   check_layout(whole)
@@ -184,17 +186,49 @@ fn View.check_dashes(self) {
   }
 }
 
+// The y on the paper at which the model puts a surface.
+fn View.height_of(self, surface: form.Surface, x: F64) -> F64? {
+  place = @ground_at(x)
+  @up.to_pixel(try model.elevation(@written, surface, place.x, place.y))
+}
+
 // A corner can be at a surface's very edge, or on a sliver, so this comes at it from each side, by
 // long and short steps.
 fn View.is_on(self, surface: form.Surface, corner: Point) -> Bool {
   [-blur, blur, -blur / 10.0, blur / 10.0].any(step => {
-    [near, far] = [step, 2.0 * step].filter_map(aside => {
-      place = @ground_at(corner.x + aside)
-      @up.to_pixel(try model.elevation(@written, surface, place.x, place.y))
-    }) else return false
-
+    [near, far] = [step, 2.0 * step].filter_map(aside => @height_of(surface, corner.x + aside))
+      else return false
     corner.y.is_near(2.0 * near - far, 2.0 * blur + ((far - near) / step).abs() * blur)
   })
+}
+
+// Every surface that passes through the plot has a dashed line, wherever it runs straight.
+fn View.check_no_dash_is_missing(self, edit rng: Rng) {
+  plot = @panel.only("rect.frame").box()
+  dashes = @panel.all("path.hidden")
+  for _ in 0..5 {
+    x = plot.low.x + 1.0 + rng.float() * (plot.size().x - 2.0)
+    for surface in @written.surfaces {
+      [left, y, right] =
+        [-1.0, 0.0, 1.0].filter_map(aside => @height_of(surface, x + aside)) else continue
+      if y <= plot.low.y or not y.is_near((left + right) / 2.0, 0.01) { continue }
+      expect dashes.any(dash => dash.distance(Point { x, y }) <= 1.0)
+    }
+  }
+}
+
+// The badge, the verdict's words and the part that's too tall have the legend's colour for it.
+fn View.check_verdict_colour(self, whole: Panel) {
+  outcome = @panel.only("text.outcome")
+  meaning = match outcome.words.cut(' ').0 {
+    "clear" => "Clear"
+    "too" => "Too tall"
+    else => "Outside all surfaces"
+  }
+
+  for mark in [outcome, @panel.only("rect.badge")] + @panel.all("path.mast.tall") {
+    expect whole.colour(mark) == whole.colour(whole.symbol(meaning))
+  }
 }
 
 // No map or view is drawn over another, or off the paper.
