@@ -65,6 +65,7 @@ fn run(options: Options) {
   }
 
   // If a map was asked for, no report is printed until it's saved.
+  claim never uses Stdout except [io.write_stdout]
   claim before io.write_stdout(_) {
     if options.out is some(out) {
       any io.save(saved, _, _) returned _ { saved == out.path() }

@@ -12,6 +12,9 @@ import ./rounds { Round }
 pub data Mistake { message: Text }
 
 pub fn read_airfield(source: [u8]) -> Airfield {
+  // So the claims on `build` hold of what's returned.
+  claim if succeeds { identical(result, build(json.decode_strict<Form>(source))) }
+
   written = json.decode_strict<Form>(source) catch e { fail Mistake { message: "{e}" } }
   build(written)
 }
