@@ -34,6 +34,13 @@ pub type Surface = strip(Strip) | ramp(Ramp) | sides(Sides) | shelf(Shelf) | con
 pub Surface is Json { tag = :member("kind") }
 
 pub fn Surface.name(self) -> Str {
+  // The claims on `build` rely on this.
+  claim if self is :strip(strip) { result == strip.name }
+  claim if self is :ramp(ramp) { result == ramp.name }
+  claim if self is :sides(sides) { result == sides.name }
+  claim if self is :shelf(shelf) { result == shelf.name }
+  claim if self is :cone(cone) { result == cone.name }
+
   match self {
     :strip(strip) => strip.name
     :ramp(ramp) => ramp.name
