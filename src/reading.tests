@@ -7,14 +7,15 @@ fn refusal(old_text: Str, new_text: Str) -> Text {
   "accepted"
 }
 
-test "the example's obstacles get the limits that were worked out by hand" {
-  field = read_airfield(marlow)
-  limits = field.findings().map(finding => match finding.verdict.limit() {
+fn limits(field: Airfield) -> List<Text> {
+  field.findings().map(finding => match finding.verdict.limit() {
     some(limit) => "{field.surfaces[limit.surface].name}: {limit.allowed}"
     none => "outside"
   })
+}
 
-  expect limits == [
+test "the example's obstacles get the limits that were worked out by hand" {
+  expect limits(read_airfield(marlow)) == [
     "Approach 26: 27",         // 104 + 2% of 1311.4, less 102.5. It ties with the take-off ramp.
     "Transitional 08/26: 28",  // 97.62 + a seventh of 197.9, less 97
     "Inner horizontal: 57",    // 145, less 88
@@ -117,4 +118,26 @@ test "every surface agrees with a plain model, on its edges too" (seed: u32) {
       }
     }
   }
+}
+
+// Moving the shared end outward along each runway gives two places that differ only by rounding.
+test "a shelf stays whole around two runways that share an end and a line" {
+  field = read_airfield("""
+    \{"name": "Shared", "unit": "metres", "runways": [
+      \{"name": "Main", "ends": [\{"name": "04", "x": 0, "y": 0, "elevation": 100},
+        \{"name": "22", "x": 2340, "y": 2340, "elevation": 100}]},
+      \{"name": "Short", "ends": [\{"name": "04S", "x": 0, "y": 0, "elevation": 100},
+        \{"name": "22S", "x": 1320, "y": 1320, "elevation": 100}]},
+      \{"name": "Other", "ends": [\{"name": "21", "x": 100, "y": 2100, "elevation": 100},
+        \{"name": "03", "x": -2600, "y": -2700, "elevation": 100}]}],
+     "surfaces": [
+      \{"kind": "shelf", "name": "Shelf", "runways": ["Main", "Short", "Other"],
+        "beyond_ends": 200, "radius": 2000, "elevation": 145},
+      \{"kind": "cone", "name": "Cone", "around": "Shelf", "slope": "5%", "top": 245}],
+     "obstacles": [\{"name": "Crane", "x": -2700, "y": 900, "ground": 100, "height": 60},
+      \{"name": "Mast", "x": -4300, "y": 1900, "ground": 100, "height": 200}]}
+    """)
+
+  // They're 1,852.1 and 3,736.9 from Other's centre line, which is the edge of the band there.
+  expect limits(field) == ["Shelf: 45", "Cone: 131"]
 }
