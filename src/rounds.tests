@@ -62,3 +62,39 @@ test "a cone's flat pieces are a little below it, and never above" (seed: u32) {
     })
   }
 }
+
+// Some are in line, and some are one place but for rounding, as ends that are moved outward can be.
+fn awkward_centres(edit rng: random.Rng) -> List<Point> {
+  var centres = List<Point>()
+  for _ in 0..rng.between(1, 6) {
+    centre = at(F64(rng.between(-4, 4)), F64(rng.between(-4, 4))).times([47.1, 707.1][rng.below(2)])
+    error = [3e-14, 1e-13, 2e-13, 5e-13, 1e-9, 0.001][rng.below(6)]
+    for _ in 0..rng.between(1, 4) {
+      centres.push(centre.plus(at(F64(rng.between(-2, 2)), F64(rng.between(-2, 2))).times(error)))
+    }
+  }
+
+  centres
+}
+
+test "a shelf and its cone leave out nothing between their centres, however close" (seed: u32) {
+  var rng = random.new(seed)
+  for _ in 0..50 {
+    centres = awkward_centres(edit rng)
+    base = shelf(centres, 100.0, 145.0)
+    around = cone(base, rise)
+    facets = base.facets() + around.facets()
+    for _ in 0..10 {
+      from = centres[rng.below(centres.size)]
+      between = from.toward(centres[rng.below(centres.size)], rng.float())
+      expect base.elevation_at(between) == 145.0
+
+      // A place 300 from there is at most 200 beyond the shelf, for the report and for the map.
+      angle = rng.float() * 7.0
+      place = between.plus(at(angle.cos(), angle.sin()).times(300.0))
+      judged = [base, around].filter_map(round => round.elevation_at(place)).min()
+      drawn = facets.filter_map(facet => facet.elevation_at(place)).min()
+      expect [judged, drawn].all(found => found is some(limit) and 144.999 < limit < 155.001)
+    }
+  }
+}
