@@ -19,7 +19,9 @@ fn Hull.around(points: [Point]) -> Hull {
 fn half_hull(sorted: [Point]) -> List<Point> {
   var path = List<Point>()
   for point in sorted {
-    while path is [.., before, last] and last.minus(before).cross(point.minus(before)) <= 0.0 {
+    // Each step is taken from its own two ends. Seen from farther off, a tiny step's direction is
+    // lost in rounding, and a dent could pass for a corner.
+    while path is [.., before, last] and last.minus(before).cross(point.minus(last)) <= 0.0 {
       _ = path.pop()
     }
 
