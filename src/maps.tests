@@ -401,3 +401,11 @@ test "any airfield's maps read true" (seed: u32) {
 test "a crack between two cells, and a contour on a sliver, read true" {
   check_random_airfield(each(4_256_484_158, 1_347_651_501))
 }
+
+test "a line parts a ramp's level section from the slope that leads up to it" {
+  whole = Drawn(marlow, 50).charts[0]
+
+  // This is 6,660 beyond end 08, where Approach 08 reaches the 246 that its label gives.
+  bend = whole.to_paper(423_454.071, 5_618_772.638)
+  expect whole.borders().any(border => border.distance(bend) <= blur)
+}
