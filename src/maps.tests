@@ -249,6 +249,24 @@ fn Drawn.check_levels(self, chart: Chart) {
     for (x, y) in [(reach, 0.0), (-reach, 0.0), (0.0, blur), (0.0, -blur)] {
       expect @roof(chart, spot.plus(Point { x, y })) == roof
     }
+
+    @check_level_is_outlined(chart, spot)
+  }
+}
+
+// A reader takes a level to hold as far as the next line. So this closes in on where it stops
+// holding, toward each corner of the map, and a line has to be there.
+fn Drawn.check_level_is_outlined(self, chart: Chart, spot: Point) {
+  level = @roof(chart, spot)
+  for corner in chart.panel.only("rect.frame").lines[0] {
+    var from = spot, to = corner
+    if @roof(chart, to) == level { continue }
+    while from.distance(to) > blur / 10.0 {
+      middle = from.toward(to, 0.5)
+      if @roof(chart, middle) == level { from = middle } else { to = middle }
+    }
+
+    expect chart.borders().any(border => border.distance(from) <= chart.play())
   }
 }
 
