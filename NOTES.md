@@ -21,7 +21,7 @@
 - `"1:50"` is refused as a slope, since some rules write the same slope as `"50:1"`.
 - If the map can't be saved, no report is printed.
 - The map draws curves as straight pieces of up to 2°, just outside the true curve. Verdicts use the true curve.
-- A level area's label gives its elevation rounded down. If the area is too narrow to hold the label, a line leads from the label to it.
+- A level area is outlined, even against its own surface's slopes, and its label gives its elevation rounded down. If the area is too narrow to hold the label, a line leads from the label to it.
 - An obstacle that's far beyond all the surfaces is left off the map, but has its line and its side view. On a crowded map, a label with no room is left out.
 - The close-up is left out if its scale wouldn't be at least one and a half times the overview's.
 - A side view runs from the nearest point of a runway's centre line through the obstacle. It stretches heights and says by how much, and shows the ground only at the obstacle. It samples the surfaces at the obstacle and at about every pixel, so elsewhere it can miss a narrower stretch, or draw one a pixel wide.

@@ -9,8 +9,8 @@ import ./geometry { Plane, Point, Segment, Window }
 pub data Roof { surface: Size, elevation: Plane }
 pub data Cell { outline: List<Point>, roof: Roof }
 
-// The roofs on its two sides belong to different surfaces, or are at different elevations, or one
-// side has none.
+// The roofs on its two sides belong to different surfaces, or are at different elevations, or just
+// one of them is level, or one side has none.
 pub data Border { line: Segment, is_step: Bool }
 
 // `slack` is the distance or the difference in elevation that's put down to rounding.
@@ -120,7 +120,10 @@ fn Envelope.add_border(edit self, line: Segment, near: Roof?, far: Roof?) {
   if line.length() <= @slack or (near is none and far is none) { return }
   (some(one), some(other)) = (near, far) else return @borders.push(Border { line, is_step: true })
   is_step = one.elevation.minus(other.elevation).at(line.middle()).abs() > @slack * 100.0
-  if is_step or one.surface != other.surface { @borders.push(Border { line, is_step }) }
+  levels_off = one.elevation.is_sloping() != other.elevation.is_sloping()
+  if is_step or levels_off or one.surface != other.surface {
+    @borders.push(Border { line, is_step })
+  }
 }
 
 data Span { line: Segment, roof: Roof? }

@@ -47,6 +47,7 @@ pub fn Plane.past(origin: Point, direction: Point) -> Plane {
 }
 
 pub fn Plane.at(self, place: Point) -> F64 { @gradient.dot(place) + @constant }
+pub fn Plane.is_sloping(self) -> Bool { @gradient.length() > 0.0 }
 pub fn Plane.raised(self, amount: F64) -> Plane { Plane { ..self, constant: @constant + amount } }
 pub fn Plane.negated(self) -> Plane { @times(-1.0) }
 pub fn Plane.minus(self, other: Plane) -> Plane { @plus(other.negated()) }

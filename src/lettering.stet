@@ -111,7 +111,7 @@ fn level_of(cell: Cell) -> Int? {
     whole * 1_000_000 <= measures.level(cell.roof.elevation.constant) < (whole + 1) * 1_000_000
   }
 
-  if cell.roof.elevation.gradient.length() > 0.0 { return none }
+  if cell.roof.elevation.is_sloping() { return none }
   measures.level(cell.roof.elevation.constant).floor_div(measures.millionths)
 }
 
@@ -125,14 +125,10 @@ fn surface_labels(
   var drawn = List<Html>()
   for level, part in cells.group_by(cell => level_of(cell)) {
     words = letter(surface) + (level.map(elevation => " · level at {elevation}") else "")
-    open = open_spots(map, part)
-
-    // No border parts a level part from the rest of its surface, where its label would be wrong.
-    rest = cells.filter(cell => level is not none and level_of(cell) != level)
-    spots = clear_of(map, open, rest)
+    spots = open_spots(map, part)
     if inside(map, spots, words, edit room) is some(label) {
       drawn.push(label)
-    } else if level is not none and open[0].1 >= 8.0 {
+    } else if level is not none and open_spots(map, cells)[0].1 >= 8.0 {
       // Nothing else gives a level part's elevation, so any that's more than a sliver gets a label.
       drawn.append(beside(map, spots[0].0, words, edit room))
     }
@@ -177,18 +173,4 @@ fn open_spots(map: Plan, cells: [Cell]) -> List<(Point, F64)> {
   }
 
   spots.sorted_by(spot => -spot.1)
-}
-
-// The same places, with the edges of these cells counted as borders too.
-fn clear_of(map: Plan, spots: [(Point, F64)], cells: [Cell]) -> List<(Point, F64)> {
-  var narrowed = copy spots
-  for edit spot in narrowed {
-    for cell in cells {
-      for corner in 0..cell.outline.size {
-        spot.1 = min(spot.1, geometry.edge(cell.outline, corner).distance(spot.0) * map.frame.scale)
-      }
-    }
-  }
-
-  narrowed.sorted_by(spot => -spot.1)
 }

@@ -328,7 +328,7 @@ fn Drawn.check_no_contour_is_missing(self, chart: Chart, edit rng: Rng) {
 // the style that the legend gives for a jump, or for two surfaces that meet.
 fn Drawn.check_borders(self, chart: Chart, edit rng: Rng) {
   jumps = chart.panel.only("path." + @sheet.symbol("Limit jumps or ends").styles[0])
-  meetings = chart.panel.only("path." + @sheet.symbol("Surfaces meet").styles[0])
+  meetings = chart.panel.only("path." + @sheet.symbol("Surfaces meet or level off").styles[0])
   for _ in 0..6 {
     var from = chart.random_spot(edit rng), to = chart.random_spot(edit rng)
     start = @roof(chart, from)?.name
@@ -372,7 +372,10 @@ test "the example's maps read true" {
   }
 
   expect whole.level_labels() == ["C · level at 246", "D · level at 254", "J · level at 145"]
-  expect near.level_labels() == ["A · level at 104", "A · level at 96", "J · level at 145"]
+  expect near.level_labels() == [
+    "A · level at 104", "A · level at 96", "B · level at 101", "B · level at 99",
+    "J · level at 145",
+  ]
   expect whole.labels("text.elevation") == List.filled_by(12, step => "{140 + step * 10}")
   expect near.labels("text.elevation") == List.filled_by(10, step => "{100 + step * 5}")
 }

@@ -77,7 +77,7 @@ fn symbol_legend() -> List<(List<Html>, Text)> {
   line = [at(0.0, 9.0), at(28.0, 9.0)]
   [
     ([svg.path("contour", line)], "Contour"),
-    ([svg.path("border", line)], "Surfaces meet"),
+    ([svg.path("border", line)], "Surfaces meet or level off"),
     ([svg.path("step", line)], "Limit jumps or ends"),
     (lettering.badge("clear", swatch.centre(), "#"), "Clear"),
     (lettering.badge("tall", swatch.centre(), "#"), "Too tall"),
