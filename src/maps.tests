@@ -430,3 +430,15 @@ test "a line parts a ramp's level section from the slope that leads up to it" {
   bend = whole.to_paper(423_454.071, 5_618_772.638)
   expect whole.borders().any(border => border.distance(bend) <= blur)
 }
+
+// The example, with one more surface.
+fn marlow_with(surface: Str) -> Text { marlow.replace(`"top": 245}`, "\"top\": 245}, {surface}") }
+
+test "a small shelf's elevation is on the map" {
+  drawn = Drawn(marlow_with("""
+    \{"kind": "shelf", "name": "Radar", "points": [\{"x": 428000, "y": 5617500}], "radius": 200,
+      "elevation": 105}
+    """))
+  drawn.check()
+  expect drawn.charts[0].level_labels().has("L · level at 105")
+}
