@@ -442,3 +442,37 @@ test "a small shelf's elevation is on the map" {
   drawn.check()
   expect drawn.charts[0].level_labels().has("L · level at 105")
 }
+
+// Whether a spot's level is given on a map, by the letter of the surface that governs there.
+fn Drawn.gives_level_at(self, x: Int, y: Int) -> Bool {
+  roof = model.roof(@written, F64(x), F64(y)) else panic("the spot should be under a surface")
+  letter = @sheet.legend().first_where(entry => entry.name == roof.name)?.letter
+    else panic("{roof.name} should be in the legend")
+  @charts.any(chart => chart.level_labels().has("{letter} · level at {roof.elevation.floor()}"))
+}
+
+// A level area has no contours. These maps are uncrowded, so no label lacks room.
+test "every level area's elevation is given, whatever its size" (seed: u32) {
+  var rng = random.new(seed)
+  [strip, ramp, terrace, radius] =
+    List.filled_by(4, _ => [5, 30, 150, 600][rng.below(4)]) else panic("four")
+  x = rng.between(-6, 12) * 1000
+  y = rng.between(2, 4) * 1000
+  drawn = Drawn("""
+    \{"name": "Levels", "unit": "metres", "runways": [
+      \{"name": "R", "ends": [\{"name": "09", "x": 0, "y": 0, "elevation": 100},
+        \{"name": "27", "x": 2000, "y": 0, "elevation": {100 + rng.below(2) * 4}}]}],
+     "surfaces": [
+      \{"kind": "strip", "name": "Strip", "runway": "R", "width": {strip}, "beyond_ends": 60},
+      \{"kind": "ramp", "name": "Ramp", "end": "27", "offset": 60, "width": {ramp}, "sections": [
+        \{"length": 3000, "slope": "2%"}, \{"length": {terrace}, "slope": "0%"},
+        \{"length": {rng.between(1, 12) * 1000}, "slope": "2%"}]},
+      \{"kind": "shelf", "name": "Shelf", "points": [\{"x": {x}, "y": {y}}], "radius": {radius},
+        "elevation": 120.5}]}
+    """)
+  for (east, north) in [(-30, 0), (2030, 0), (5062, 0), (x, y)] {
+    expect drawn.gives_level_at(east, north)
+  }
+
+  drawn.check(seed)
+}
