@@ -128,16 +128,21 @@ fn surface_labels(
     spots = open_spots(map, part)
     if inside(map, spots, words, edit room) is some(label) {
       drawn.push(label)
-    } else if level is not none and open_spots(map, cells)[0].1 >= 8.0 {
-      // Nothing else gives a level part's elevation, so any that's more than a sliver gets a label.
-      drawn.append(beside(map, spots[0].0, words, edit room))
+    } else if level is not none {
+      // Nothing else gives a level part's elevation, so even the smallest gets a label.
+      (spot, _) = spots.first_where(((place, _)) => not is_in_detail(place, detail)) else continue
+      drawn.append(beside(map, spot, words, edit room))
     }
   }
 
   if not drawn.is_empty() { return drawn }
   (spot, _) = open_spots(map, cells)[0]
-  if detail is some(ground) and ground.has(spot) { return [] }
+  if is_in_detail(spot, detail) { return [] }
   beside(map, spot, letter(surface), edit room)
+}
+
+fn is_in_detail(place: Point, detail: Window?) -> Bool {
+  detail is some(ground) and ground.has(place)
 }
 
 fn inside(map: Plan, spots: [(Point, F64)], words: Str, edit room: Room) -> Html? {
