@@ -476,3 +476,22 @@ test "every level area's elevation is given, whatever its size" (seed: u32) {
 
   drawn.check(seed)
 }
+
+// The strip's end passes right through the point from which the cone's pieces spread.
+test "a border through a point where many pieces meet is drawn whole" {
+  whole = Drawn("""
+    \{"name": "Fan", "unit": "metres", "runways": [
+      \{"name": "R", "ends": [\{"name": "07", "x": 0, "y": 0, "elevation": 100},
+        \{"name": "25", "x": 1900, "y": 700, "elevation": 100}]}],
+     "surfaces": [
+      \{"kind": "strip", "name": "Strip", "runway": "R", "width": 300, "beyond_ends": 60},
+      \{"kind": "shelf", "name": "Shelf", "runways": ["R"], "beyond_ends": 60, "radius": 0,
+        "elevation": 145},
+      \{"kind": "cone", "name": "Cone", "around": "Shelf", "slope": "5%", "width": 1000}]}
+    """).charts[0]
+
+  // These are on the strip's end, 70 to either side of the centre line.
+  for spot in [whole.to_paper(-80.5, 44.942), whole.to_paper(-32.101, -86.426)] {
+    expect whole.panel.only("path.step").distance(spot) <= blur
+  }
+}
