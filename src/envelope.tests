@@ -1,6 +1,7 @@
 import random
 import ./frame
 import ./geometry { Facet }
+import ./measures
 import ./reading
 import ./samples
 import ./verdicts
@@ -109,4 +110,50 @@ test "a runway that's nearly a cliff doesn't make the cuts go on forever" {
     """)
   found = envelope(field.surfaces, frame.overview(field).ground)
   expect governed(found, 1).is_near(2312.0 * 1e6, 1000.0)
+}
+
+// The surface whose flat pieces are lowest over a place.
+fn lowest_piece(pieces: [List<Facet>], place: Point) -> Size? {
+  levels = pieces.map(facets => {
+    facets.filter_map(facet => facet.elevation_at(place)).min().map(least => measures.level(least))
+  })
+
+  verdicts.lowest(levels).map(found => found.0)
+}
+
+// Every edge of a cell that leads to another surface, or to none, has a border.
+fn check_every_edge(source: Str) {
+  field = reading.read_airfield(source) catch e { panic("{e.message}") }
+  pieces = field.surfaces.map(surface => surface.facets())
+  found = envelope(field.surfaces, frame.overview(field).ground)
+  for cell in found.cells {
+    for corner in 0..cell.outline.size {
+      side = geometry.edge(cell.outline, corner)
+      if side.length() < 1.0 { continue }
+      beyond = side.middle().plus(side.from.minus(side.to).turned_left().unit().times(0.01))
+      if found.borders.any(border => border.line.distance(beyond) <= 0.02) { continue }
+      expect lowest_piece(pieces, beyond) == cell.roof.surface
+    }
+  }
+}
+
+test "no border is missing from any airfield" (seed: u32) {
+  set_time_limit(120s)
+  var rng = random.new(seed)
+  check_every_edge(samples.random_airfield(edit rng))
+}
+
+test "no border is missing where it passes through the tip of a cone" (seed: u32) {
+  set_time_limit(120s)
+  var rng = random.new(seed)
+  check_every_edge("""
+    \{"name": "Fan", "unit": "metres", "runways": [
+      \{"name": "R", "ends": [\{"name": "A", "x": 0, "y": 0, "elevation": 100},
+        \{"name": "B", "x": {rng.between(800, 2000)}, "y": {rng.between(-900, 900)}, "elevation": 100}]}],
+     "surfaces": [
+      \{"kind": "strip", "name": "Strip", "runway": "R", "width": 300, "beyond_ends": 60},
+      \{"kind": "shelf", "name": "Shelf", "runways": ["R"], "beyond_ends": 60, "radius": 0,
+        "elevation": 145},
+      \{"kind": "cone", "name": "Cone", "around": "Shelf", "slope": "5%", "width": 1000}]}
+    """)
 }

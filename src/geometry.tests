@@ -28,5 +28,15 @@ test "a chord has the inside of its bound on its left" {
   expect chord(square, east.raised(-5.0)) is none
 }
 
+// Cutting a polygon again and again through one point leaves a corner that's several, a rounding
+// apart, and they may lie on either side of the next cut.
+test "a chord through a ragged corner runs right across" {
+  ragged = [each(-1e-13, 0.0, 1e-13), each(-1e-13, 0.0, 1e-13), each(-1e-13, 0.0, 1e-13)]
+  corners = ragged.map(x => at(x, 0.0)) + [at(4.0, 4.0), at(-4.0, 4.0)]
+  first = each(0..5)
+  line = chord(corners[first..] + corners[..first], east) else panic("it's crossed")
+  expect line.from.distance(at(0.0, 4.0)) < 1e-9 and line.to.distance(at(0.0, 0.0)) < 1e-9
+}
+
 expect area(square) == 16.0
 expect middle(square) == at(2.0, 2.0)
