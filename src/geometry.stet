@@ -97,13 +97,17 @@ pub fn clip(polygon: [Point], bound: Plane) -> List<Point> {
 
 // Where a bound's edge crosses a convex polygon, with the inside of the bound on its left.
 pub fn chord(polygon: [Point], bound: Plane) -> Segment? {
-  var from: Point? = none, to: Point? = none
-  for index, corner in polygon {
-    place = bound.crossing(edge(polygon, index)) else continue
-    if bound.at(corner) < 0.0 { to = place } else { from = place }
+  // Corners that are a rounding apart can add crossings, so this takes the outermost two.
+  var crossings = List<Point>()
+  for corner in 0..polygon.size {
+    crossings.push(bound.crossing(edge(polygon, corner)) else continue)
   }
 
-  Segment { from: try from, to: try to }
+  backward = bound.gradient.turned_left()
+  Segment {
+    from: try crossings.max_by(place => place.dot(backward)),
+    to: try crossings.min_by(place => place.dot(backward)),
+  }
 }
 
 // The average of the corners, which is inside a convex polygon.
