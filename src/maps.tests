@@ -495,3 +495,15 @@ test "a border through a point where many pieces meet is drawn whole" {
     expect whole.panel.only("path.step").distance(spot) <= blur
   }
 }
+
+// Around runway 08/26's ends they tie with the example's own, which come first. They're never
+// lower.
+test "a shelf and a cone that only ever tie govern no area" {
+  drawn = Drawn(marlow_with("""
+    \{"kind": "shelf", "name": "Inner 08/26", "runways": ["08/26"], "radius": 4000, "elevation": 145},
+    \{"kind": "cone", "name": "Conical 08/26", "around": "Inner 08/26", "slope": "5%", "top": 245}
+    """))
+  expect drawn.sheet.legend().filter(entry => not entry.governs).map(entry => entry.name)
+    == ["Inner 08/26", "Conical 08/26"]
+  drawn.check()
+}
