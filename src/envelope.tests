@@ -1,8 +1,10 @@
 import random
 import ./frame
 import ./geometry { Facet }
+import ./lanes
 import ./measures
 import ./reading
+import ./rounds
 import ./samples
 import ./verdicts
 
@@ -156,4 +158,32 @@ test "no border is missing where it passes through the tip of a cone" (seed: u32
         "elevation": 145},
       \{"kind": "cone", "name": "Cone", "around": "Shelf", "slope": "5%", "width": 1000}]}
     """)
+}
+
+test "cones around the same centres are named as the report names them" (seed: u32) {
+  set_time_limit(120s)
+  var rng = random.new(seed)
+  centres = List.filled_by(5, _ => at(rng.float() - 0.5, rng.float() - 0.5).times(3000.0))
+  var surfaces = List<Surface>()
+  for _ in 0..rng.between(2, 3) {
+    shelf = rounds.shelf(rng.sample(centres, rng.between(1, 5)), 1000.0, 145.0)
+    cone = rounds.cone(shelf, lanes.Rise { slope: 0.05, top: 245.0, width: none })
+    for round in [shelf, cone] {
+      surfaces.push(Surface { name: "Round", shape: :round(round) })
+    }
+  }
+
+  rng.shuffle(edit surfaces)
+  found = envelope(surfaces, Window { low: at(-5000.0, -5000.0), high: at(5000.0, 5000.0) })
+  for cell in found.cells {
+    place = geometry.middle(cell.outline)
+    if found.borders.any(border => border.line.distance(place) < 1.0) { continue }
+    levels = surfaces.map(surface => surface.level_at(place))
+    (lowest, least) = verdicts.lowest(levels) else panic("the map covers open ground")
+    drawn = levels[cell.roof.surface] else panic("the map's surface isn't there")
+
+    // Flat pieces can't tell apart curves that differ by less than their own error. But curves that
+    // don't differ at all tie, and the first wins.
+    expect cell.roof.surface == lowest or 0 < drawn - least <= 25_000
+  }
 }
