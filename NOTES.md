@@ -20,7 +20,7 @@
 - An unknown field is refused, and so is a `top` that isn't above the lowest point of what it rises from.
 - `"1:50"` is refused as a slope, since some rules write the same slope as `"50:1"`.
 - If the map can't be saved, no report is printed.
-- The map draws curves as straight pieces of up to 2°, just outside the true curve. Verdicts use the true curve.
+- The map draws curves as straight pieces of up to 2°, just outside the true curve. So where a cone is within a few hundredths of a unit of another surface, their border can be off by a piece's width. Verdicts use the true curve.
 - A level area is outlined, even against its own surface's slopes, and its label gives its elevation rounded down. If the area is too narrow to hold the label, a line leads from the label to it.
 - An obstacle that's far beyond all the surfaces is left off the map, but has its line and its side view. On a crowded map, a label with no room is left out.
 - The close-up is left out if its scale wouldn't be at least one and a half times the overview's.

@@ -17,11 +17,13 @@ pub fn Runway.centre_line(self) -> Segment { Segment { from: @ends[0].place, to:
 pub type Shape = flat(List<Facet>) | round(Round)
 pub data Surface { name: Text, shape: Shape }
 
-pub fn Surface.facets(self) -> List<Facet> {
-  match @shape {
+// The flat pieces of each surface, for a map of them all.
+pub fn flat_pieces(surfaces: [Surface]) -> List<List<Facet>> {
+  curved = surfaces.filter_map(surface => if surface.shape is :round(round) { round } else { none })
+  surfaces.map(surface => match surface.shape {
     :flat(facets) => facets
-    :round(round) => round.facets()
-  }
+    :round(round) => round.facets(curved)
+  })
 }
 
 // Returns none if the surface isn't over this place.

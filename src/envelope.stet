@@ -23,8 +23,8 @@ data Candidate { roof: Roof, bounds: List<Plane> }
 
 pub fn envelope(surfaces: [Surface], window: Window) -> Envelope {
   var candidates = List<Candidate>()
-  for index, surface in surfaces {
-    for facet in surface.facets() {
+  for index, facets in airfield.flat_pieces(surfaces) {
+    for facet in facets {
       roof = Roof { surface: index, elevation: facet.elevation }
       candidates.push(Candidate { roof, bounds: facet.bounds })
     }

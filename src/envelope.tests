@@ -126,7 +126,7 @@ fn lowest_piece(pieces: [List<Facet>], place: Point) -> Size? {
 // Every edge of a cell that leads to another surface, or to none, has a border.
 fn check_every_edge(source: Str) {
   field = reading.read_airfield(source) catch e { panic("{e.message}") }
-  pieces = field.surfaces.map(surface => surface.facets())
+  pieces = airfield.flat_pieces(field.surfaces)
   found = envelope(field.surfaces, frame.overview(field).ground)
   for cell in found.cells {
     for corner in 0..cell.outline.size {

@@ -31,8 +31,8 @@ const world = Window { low: at(-1e11, -1e11), high: at(1e11, 1e11) }
 // would otherwise shrink to a speck.
 pub fn overview(field: Airfield) -> Frame {
   var places = runway_ends(field)
-  for surface in field.surfaces {
-    for facet in surface.facets() {
+  for facets in airfield.flat_pieces(field.surfaces) {
+    for facet in facets {
       var outline = world.corners()
       for bound in facet.bounds { outline = geometry.clip(outline, bound) }
       places.append(outline)

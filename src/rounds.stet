@@ -1,4 +1,5 @@
 // Surfaces that go by the distance from the runways: a level shelf, and the cone around it.
+import math { tau }
 import ./geometry { Facet, Plane, Point }
 import ./lanes { Rise }
 
@@ -52,16 +53,20 @@ data Tangent { corner: Point, outward: Point }
 fn Tangent.distance(self) -> Plane { Plane.past(@corner, @outward) }
 
 // On the map, a curve turns by at most this many degrees at a time.
-const curve_step: F64 = 2.0
+const curve_step = 2
 
 // Tangents all the way round, counterclockwise. Each straight edge has one.
-fn Hull.tangents(self) -> List<Tangent> {
+fn Hull.tangents(self, others: [Round]) -> List<Tangent> {
   var tangents = List<Tangent>()
   for index, corner in @corners {
     (start, turn) = @turn_at(index)
-    steps = (turn.to_degrees() / curve_step).ceil().to_int() else panic("a turn is finite")
-    for step in 0..steps {
-      angle = start + turn * F64(step) / F64(steps)
+    var turns = directions_at(corner, others)
+      .map(angle => angle - start - tau * ((angle - start) / tau).floor())
+      .filter(part => 1e-9 < part < turn - 1e-9)
+      .sorted()
+    turns.dedup()
+    for part in [0.0] + turns {
+      angle = start + part
       tangents.push(Tangent { corner, outward: Point { x: angle.cos(), y: angle.sin() } })
     }
   }
@@ -69,9 +74,26 @@ fn Hull.tangents(self) -> List<Tangent> {
   tangents
 }
 
+// The angles that the straight pieces of a curve around this corner may face. All the curves around
+// it get the same ones. Otherwise two that tie would cross at every piece, and take turns to
+// govern.
+fn directions_at(corner: Point, rounds: [Round]) -> List<F64> {
+  var angles = List.filled_by(360 / curve_step, step => F64(step * curve_step).to_radians())
+  for round in rounds {
+    for index, other in round.hull.corners {
+      // The pieces are off by about a unit, so they can't tell nearer corners apart.
+      if other.distance(corner) > 1.0 { continue }
+      (start, turn) = round.hull.turn_at(index)
+      angles.extend([start, start + turn])
+    }
+  }
+
+  angles
+}
+
 // The angle that the edge before a corner faces, and how far the hull turns there.
 fn Hull.turn_at(self, index: Size) -> (F64, F64) {
-  if @corners.size == 1 { return (0.0, F64(360).to_radians()) }
+  if @corners.size == 1 { return (0.0, tau) }
   arriving = @corners[index].minus(@corners[(index + @corners.size - 1) % @corners.size])
   leaving = @corners[(index + 1) % @corners.size].minus(@corners[index])
   ((-arriving.x).atan2(arriving.y), arriving.cross(leaving).abs().atan2(arriving.dot(leaving)))
@@ -105,8 +127,9 @@ pub fn Round.elevation_at(self, place: Point) -> F64? {
 }
 
 // Flat pieces for the map. They touch the true curves from outside, so they're never too high.
-pub fn Round.facets(self) -> List<Facet> {
-  tangents = @hull.tangents()
+// `others` are drawn on the same map.
+pub fn Round.facets(self, others: [Round]) -> List<Facet> {
+  tangents = @hull.tangents(others)
   if @is_level() {
     edges = tangents.map(tangent => tangent.distance().negated().raised(@outer))
     return [Facet(edges, Plane.level(@elevation))]

@@ -51,7 +51,7 @@ test "a cone's flat pieces are a little below it, and never above" (seed: u32) {
   var rng = random.new(seed)
   centres = List.filled_by(rng.between(1, 6), _ => at(rng.float() * 3000.0, rng.float() * 3000.0))
   round = cone(shelf(centres, 1000.0, 145.0), rise)
-  facets = round.facets()
+  facets = round.facets([])
   for _ in 0..50 {
     place = at(rng.float() * 9000.0 - 3000.0, rng.float() * 9000.0 - 3000.0)
     elevation = round.elevation_at(place) else continue
@@ -83,7 +83,7 @@ test "a shelf and its cone leave out nothing between their centres, however clos
     centres = awkward_centres(edit rng)
     base = shelf(centres, 100.0, 145.0)
     around = cone(base, rise)
-    facets = base.facets() + around.facets()
+    facets = [base, around].flat_map(round => round.facets([base, around]))
     for _ in 0..10 {
       from = centres[rng.below(centres.size)]
       between = from.toward(centres[rng.below(centres.size)], rng.float())
