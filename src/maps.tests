@@ -507,3 +507,21 @@ test "a shelf and a cone that only ever tie govern no area" {
     == ["Inner 08/26", "Conical 08/26"]
   drawn.check()
 }
+
+// The example, with these obstacles first.
+fn marlow_with_cranes(cranes: [(Int, Int, Int)]) -> Text {
+  var listed = ""
+  for index, (x, y, height) in cranes {
+    listed += "\{\"name\": \"Crane {index}\", \"x\": {x}, \"y\": {y}, \"ground\": 88, \"height\": {height}},"
+  }
+
+  marlow.replace(`"obstacles": [`, `"obstacles": [` + listed)
+}
+
+test "a clear crane's dot doesn't hide one that's too tall in the same place" {
+  drawn = Drawn(marlow_with_cranes([(429_000, 5_617_000, 70), (429_000, 5_617_000, 50)]))
+  spot = drawn.charts[0].to_paper(429_000, 5_617_000)
+  top = drawn.charts[0].panel.all("circle.dot")
+    .last_where(dot => dot.place().distance(spot) <= blur)
+  expect top?.words == "1. Crane 0"
+}
