@@ -525,3 +525,30 @@ test "a clear crane's dot doesn't hide one that's too tall in the same place" {
     .last_where(dot => dot.place().distance(spot) <= blur)
   expect top?.words == "1. Crane 0"
 }
+
+test "on a crowded site, what's too tall is never hidden by what isn't" (seed: u32) {
+  set_time_limit(120s)
+  var rng = random.new(seed)
+
+  // The shelf allows 57 here. There's room for some 30 numbers, and at most 12 are too tall.
+  count = rng.between(2, 45)
+  tall = rng.between(1, min(count, 12))
+  var cranes = List.filled_by(count, index => {
+    (429_000 + rng.below(60), 5_617_000 + rng.below(60), if index < tall { 58 } else { 57 })
+  })
+
+  rng.shuffle(edit cranes)
+  drawn = Drawn(marlow_with_cranes(cranes), 1000)
+  whole = drawn.charts[0]
+  red = drawn.sheet.colour(drawn.sheet.symbol("Too tall"))
+  dots = whole.panel.all("circle.dot")
+  for index, dot in dots {
+    if drawn.sheet.colour(dot) != red { continue }
+    covering = dots[index..].filter(later => later.place().distance(dot.place()) < 8.0)
+    expect covering.all(later => drawn.sheet.colour(later) == red)
+    expect whole.panel.all("text.number").any(badge => badge.words == dot.words.cut('.').0)
+  }
+
+  drawn.check_obstacles(whole)
+  drawn.check_verdict_colours(whole)
+}
