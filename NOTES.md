@@ -22,6 +22,6 @@
 - If the map can't be saved, no report is printed.
 - The map draws curves as straight pieces of up to 2°, just outside the true curve. So where a cone is within a few hundredths of a unit of another surface, their border can be off by a piece's width. Verdicts use the true curve.
 - A level area is outlined, even against its own surface's slopes, and its label gives its elevation rounded down. If the area is too narrow to hold the label, a line leads from the label to it.
-- An obstacle that's far beyond all the surfaces is left off the map, but has its line and its side view. On a crowded map, a label with no room is left out.
+- An obstacle that's far beyond all the surfaces is left off the map, but has its line and its side view. On a crowded map, a label with no room is left out. Obstacles that are too tall get their numbers first, and their dots are drawn on top.
 - The close-up is left out if its scale wouldn't be at least one and a half times the overview's.
 - A side view runs from the nearest point of a runway's centre line through the obstacle. It stretches heights and says by how much, and shows the ground only at the obstacle. It samples the surfaces at the obstacle and at about every pixel, so elsewhere it can miss a narrower stretch, or draw one a pixel wide.

@@ -56,13 +56,18 @@ fn centred(style: Str, centre: Point, words: Str) -> Html {
 }
 
 // Each obstacle is a dot at its place, and a number beside that unless the spot is too crowded.
+// Those that are too tall get their numbers first, and their dots are drawn on top.
 fn obstacles(map: Plan, findings: [Finding], edit room: Room) -> List<Html> {
   for finding in findings {
     _ = room.reserve(Window.centred(map.frame.to_page(finding.obstacle.place), at(8.0, 8.0)))
   }
 
-  var dots = List<Html>(), numbers = List<Html>()
-  for index, finding in findings {
+  order = List
+    .filled_by(findings.size, index => index)
+    .sorted_by(index => findings[index].verdict is not :too_tall(_, _))
+  var leaders = List<Html>(), numbers = List<Html>(), dots = List<Html>()
+  for index in order {
+    finding = findings[index]
     if not map.frame.ground.has(finding.obstacle.place) { continue }
     spot = map.frame.to_page(finding.obstacle.place)
     style = verdict_style(finding.verdict)
@@ -70,11 +75,11 @@ fn obstacles(map: Plan, findings: [Finding], edit room: Room) -> List<Html> {
       "<circle class='{style} dot' cx='{svg.pixels(spot.x)}' cy='{svg.pixels(spot.y)}' r='4'><title>{index + 1}. {finding.obstacle.name}</title></circle>\n"
     )
     centre = room.reserve_near(spot, badge_size("{index + 1}").plus(at(2.0, 2.0))) else continue
-    numbers.push(svg.path("leader", [spot, centre]))
+    leaders.push(svg.path("leader", [spot, centre]))
     numbers.append(badge(style, centre, "{index + 1}"))
   }
 
-  numbers + dots
+  leaders + numbers + dots.reversed()
 }
 
 pub fn badge_size(number: Str) -> Point { at(labels.size_of(number).x + 4.0, 18.0) }

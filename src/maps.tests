@@ -366,7 +366,8 @@ test "the example's maps read true" {
 
   // The checks pass over a label that's left out, so this says which ones have to be there.
   [whole, near] = drawn.charts else panic("the example has a close-up")
-  expect whole.panel.all("text.number").map(badge => badge.words) == ["1", "2", "3", "4", "5", "6"]
+  expect whole.panel.all("text.number").map(badge => badge.words).sorted()
+    == ["1", "2", "3", "4", "5", "6"]
   for name in ["08", "26", "14", "32"] {
     expect near.panel.all("text.key").count(key => key.words == name) == 1
   }

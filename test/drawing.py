@@ -69,7 +69,8 @@ names = [obstacle["name"] for obstacle in field["obstacles"]]
 assert [text.text for text in with_class(sheet, "text", "name")] == names, "one side view each"
 
 overview = next(group for group in sheet if with_class(group, "circle", "dot"))
-dots = [(float(dot.get("cx")), float(dot.get("cy"))) for dot in with_class(overview, "circle", "dot")]
+circles = sorted(with_class(overview, "circle", "dot"), key=lambda dot: int(dot[0].text.split(".")[0]))
+dots = [(float(dot.get("cx")), float(dot.get("cy"))) for dot in circles]
 areas = [(area[0].text, outlines(area)) for area in with_class(overview, "path", "area")]
 assert len(dots) == 500
 
