@@ -256,3 +256,23 @@ test "any airfield's side views read true" (seed: u32) {
 test "a dashed line that ends right at its surface's edge, and slivers, read true" {
   check_random_airfield(each(812_620_994, 1_228_431_665, 1_725_676_634, 1_792_931_920))
 }
+
+// A helicopter's pad, whose side views are narrow, with a crane beside it.
+fn pad_with_crane(distance: Int, height: Int) -> Text {
+  """
+    \{"name": "Pad", "unit": "metres", "runways": [
+      \{"name": "R", "ends": [\{"name": "09", "x": 0, "y": 0, "elevation": 10},
+        \{"name": "27", "x": 25, "y": 0, "elevation": 10}]}],
+     "surfaces": [\{"kind": "ramp", "name": "Ramp", "end": "27", "width": 25,
+      "sections": [\{"length": 3386, "slope": "4.5%"}]}],
+     "obstacles": [\{"name": "Crane", "x": {25 + distance}, "y": 0, "ground": 10, "height": {height}}]}
+    """
+}
+
+test "a view that squeezes heights says by how much" {
+  field = reading.read_airfield(pad_with_crane(15, 150))
+  stretch = between(sheet.draw(field, field.findings(), none), "drawn ×", ".<")
+
+  // 226 pixels for 213 m of height, against 494 for 21 m of distance.
+  expect stretch == "0.045"
+}
