@@ -64,7 +64,8 @@ fn View.check_axes(self) {
   expect @caption().contains(", in {@written.unit.name}. ")
   stretch = @caption().cut_text("×").1 else panic("the caption should give the stretch")
   measured = -@up.scale / @along.scale
-  expect number(stretch.trim_suffix(".")).is_near(measured, 0.05 + measured / 1000.0)
+  expect number(stretch.trim_suffix("."))
+    .is_near(measured, 0.05 * min(measured, 1.0) + measured / 1000.0)
 }
 
 fn View.place(self) -> Point { Point { x: float(@obstacle.x), y: float(@obstacle.y) } }
@@ -275,4 +276,8 @@ test "a view that squeezes heights says by how much" {
 
   // 226 pixels for 213 m of height, against 494 for 21 m of distance.
   expect stretch == "0.045"
+}
+
+test "side views read true whether they're wide or narrow" {
+  check_views(pad_with_crane(each(5, 15, 60, 400, 3000), each(2, 30, 150, 900)))
 }
