@@ -128,11 +128,17 @@ fn Axes.rulers(self, field: Airfield, slice: Section) -> List<Html> {
     drawn.push(svg.text("axis centred", foot.plus(at(0.0, 15.0)), distance.with_commas()))
   }
 
-  stretch = (@scale().y / @scale().x).to_fixed(1)
+  stretch = two_figures(@scale().y / @scale().x)
   runway = field.runways[slice.runway].name
   caption = "Elevation against distance from runway {runway}, in {field.unit.name}. Heights are drawn ×{stretch}."
   drawn.push(svg.text("axis", at(plot.low.x, plot.high.y + 30.0), caption))
   drawn
+}
+
+// With one decimal place, or as many more as it takes to show two figures.
+fn two_figures(number: F64) -> Text {
+  leading = number.log10().floor().to_int() else panic("a scale is positive")
+  number.to_fixed(max(1 - leading, 1))
 }
 
 fn Axes.obstacle(self, distance: F64, finding: Finding, unit: Str) -> List<Html> {
