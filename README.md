@@ -36,7 +36,9 @@ It's JSON, and [examples/marlow.json](examples/marlow.json) is a whole one. No a
 
 ## What's proved, and what's tested
 
-Proved, given each surface's elevation over an obstacle:
+Which surfaces are over a place, and at what elevation, is only tested. A mistake there would give a wrong verdict, whatever else is proved.
+
+Proved, given those elevations over an obstacle:
 
 - The lowest surface governs, and the first in the file wins a tie. An obstacle is outside exactly when no surface is over it.
 - The allowed height is the greatest whole number that fits under every surface.
@@ -45,7 +47,7 @@ Proved, given each surface's elevation over an obstacle:
 Proved, from the decoded file to the printed report:
 
 - Each obstacle keeps its name, ground, height, place and position in the list. Its place is measured from the same origin as the runways' ends.
-- Each surface keeps its name and its position, and is shaped from its own entry. No two surfaces share a name, and nor do two obstacles.
+- Each surface keeps its name and its position in the list, and goes with its own entry. No two surfaces share a name, and nor do two obstacles.
 - Each obstacle gets one verdict, from the surfaces at its place, and one line, in order. The line says "clear" or "outside" only for that verdict, and otherwise gives the excess. It names the surface that governs, with the allowed height.
 - A run that succeeds prints those lines and the summary. The map is drawn from the same reading of the file and the same verdicts, and no report is printed until it's saved.
 - No file is changed but by that save, which follows a check that its path isn't the airfield's file.
@@ -54,16 +56,16 @@ Proved, of steps along the way:
 
 - Where the flat pieces of one surface overlap, the lowest counts.
 - An elevation within 30 million units of the datum moves by at most 0.51 millionths of a unit as it's taken to a whole number of millionths.
-- The number for a level area's label is that elevation rounded down. Writing it in the right place is only tested.
+- The number for a level area's label is its elevation rounded down. Finding the area and labelling it are only tested.
 
 These proofs are about calls that return, so they don't rule out a crash. The ranges of the file's numbers, and the other rules on each entry, are checked as it's read.
 
 Only tested:
 
-- Each surface's shape, and so its elevation over a place, which is worked out in floating point. The tests compare it with a separate plain model on random airfields, and do the same for the whole report.
+- Each surface's shape, and so its elevation over a place, which is worked out in floating point. The tests compare it with a separate plain model on random airfields, and do the same for the whole report. They also try shelves whose centres are in line or almost coincide.
 - Decoding the JSON, accepting a good file and refusing a mistaken one.
 - How the report writes its numbers and units, the counts in its summary, and the exit codes.
 - That a map is saved whole or not at all, whatever crashes or fails.
-- All of the drawing. The tests read the finished SVG back, for the example and for random airfields, and measure it by its own grid, axes and legend against the file and the model. That covers each map's scale, runways, obstacles, colours, letters, borders, contours and labels, and each side view's axes, tower, limit and surfaces. Areas and lines are tried at random spots, to within three units or a pixel. A script also measures a large airfield's SVG against its report.
+- All of the drawing. The tests read the finished SVG back, for the example and for random airfields, and measure it by its own grid, axes and legend against the file and the model. That covers each map's scale, runways, obstacles, colours, letters, borders, contours and labels, and each side view's axes, tower, limit and surfaces. Areas and lines are tried at random spots, to within three units or a pixel, and borders also all round each area. Other tests cover tied cones, small level areas and crowded sites. A script also measures a large airfield's SVG against its report.
 
 Neither: how the sheet looks in a viewer, such as whether its fonts make two labels touch.
