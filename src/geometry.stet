@@ -60,6 +60,9 @@ pub fn Plane.times(self, factor: F64) -> Plane {
   Plane { gradient: @gradient.times(factor), constant: @constant * factor }
 }
 
+// The nearest place on a bound's edge. The gradient has to have length 1, as a facet's bounds do.
+pub fn Plane.nearest(self, place: Point) -> Point { place.minus(@gradient.times(@at(place))) }
+
 // The least and the greatest value over a polygon.
 pub fn Plane.range(self, polygon: [Point]) -> (F64, F64) {
   var least = F64.infinity(), greatest = -F64.infinity()

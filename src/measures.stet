@@ -6,6 +6,9 @@ pub type Coordinate = Amount where -100_000_000 <= it <= 100_000_000
 pub type Elevation = Amount where -100_000 <= it <= 100_000
 pub type Length = Amount where 0 <= it <= 1_000_000
 
+// In degrees, clockwise from north.
+pub type Bearing = Amount where 0 <= it <= 360
+
 // The elevation of a surface over one place, in millionths of a unit.
 pub type Level = Int where -1_000_000_000_000_000 <= it <= 1_000_000_000_000_000
 pub const millionths = 1_000_000
