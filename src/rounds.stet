@@ -2,6 +2,7 @@
 import math { tau }
 import ./geometry { Facet, Plane, Point }
 import ./lanes { Rise }
+import ./swings { Swing }
 
 // The smallest convex shape around some points, with its corners counterclockwise. It has just one
 // or two corners if it's a point or a line.
@@ -45,6 +46,48 @@ fn Hull.distance(self, place: Point) -> F64 {
   // A place in line with a hull that has no width is beside none of its edges, however far away.
   is_inside = is_left_of_all and geometry.Window.around(@corners).has(place)
   if is_inside { -nearest } else { nearest }
+}
+
+fn Hull.sides(self) -> List<geometry.Segment> {
+  List.filled_by(@corners.size, index => geometry.edge(@corners, index))
+}
+
+// The nearest place on the hull's outline.
+fn Hull.foot(self, place: Point) -> Point {
+  side = @sides().min_by(side => side.distance(place)) else panic("a hull has a corner")
+  side.nearest(place)
+}
+
+// The place in a swing that's nearest to the outline.
+fn Hull.nearest_in(self, swing: Swing) -> Point {
+  var best = swing.mast, least = F64.infinity()
+  for side in @sides() {
+    if side.distance(swing.mast) - swing.reach >= least { continue }
+    place = swing.nearest_to_line(side)
+    if side.distance(place) < least {
+      best = place
+      least = side.distance(place)
+    }
+  }
+
+  best
+}
+
+// The place in a swing that's farthest outside the hull, if any of it is outside. That's at the
+// mast or a tip, or straight out from a side or from the hull's nearest corner.
+fn Hull.farthest_in(self, swing: Swing) -> Point {
+  var places: List<Point> = [swing.mast] + swing.arms().map(arm => arm.to)
+  away = swing.mast.minus(@foot(swing.mast))
+  if away.length() > 0.0 { places.push(swing.farthest(away)) }
+
+  beyond_sides = @sides().filter(side => side.length() > 0.0).map(side => {
+    outward = side.from.minus(side.to).turned_left().unit()
+    place = swing.farthest(outward)
+    (place, place.minus(side.from).dot(outward))
+  })
+
+  if beyond_sides.max_by(((_, distance)) => distance) is some((place, _)) { places.push(place) }
+  places.max_by(place => @distance(place)) else panic("the mast is among them")
 }
 
 // A line that touches the hull at a corner.
@@ -124,6 +167,45 @@ pub fn Round.elevation_at(self, place: Point) -> F64? {
   if @is_level() { return @elevation }
   if distance < @inner - geometry.tolerance { return none }
   @elevation + @slope * (distance - @inner)
+}
+
+// The place in a swing over which this is lowest. If it's over none of the swing, this is some
+// place that it isn't over.
+pub fn Round.lowest_place(self, swing: Swing) -> Point {
+  distance = @hull.distance(swing.mast)
+  if distance > @outer + swing.reach + geometry.tolerance { return swing.mast }
+  if @is_level() {
+    return if distance <= @outer { swing.mast } else { @hull.nearest_in(swing) }
+  }
+
+  // A cone is lowest on its inner edge, which the swing may reach from either side.
+  if distance >= @inner {
+    near = @hull.nearest_in(swing)
+    return if @hull.distance(near) >= @inner { near } else { @inner_edge(near, swing.mast) }
+  }
+
+  if distance < @inner - swing.reach - geometry.tolerance { return swing.mast }
+  far = @hull.farthest_in(swing)
+  shortfall = @inner - @hull.distance(far)
+  if shortfall <= 0.0 { return @inner_edge(swing.mast, far) }
+  if shortfall > geometry.tolerance { return swing.mast }
+
+  // It's only a hair short, so it's taken to the edge. Just inside that, a steep cone is lower.
+  foot = @hull.foot(far)
+  if @inner == 0.0 { foot } else { foot.plus(far.minus(foot).unit().times(@inner)) }
+}
+
+// Where the line between two places crosses a cone's inner edge.
+fn Round.inner_edge(self, within: Point, beyond: Point) -> Point {
+  var from = within, to = beyond
+
+  // This narrows the longest jib to the precision of a float.
+  for _ in 0..60 {
+    middle = from.toward(to, 0.5)
+    if @hull.distance(middle) < @inner { from = middle } else { to = middle }
+  }
+
+  to
 }
 
 // Flat pieces for the map. They touch the true curves from outside, so they're never too high.

@@ -1,4 +1,6 @@
 import random
+import ./measures { Bearing, Length }
+import ./swings { Jib }
 
 fn at(x: F64, y: F64) -> Point { Point { x, y } }
 
@@ -95,6 +97,71 @@ test "a shelf and its cone leave out nothing between their centres, however clos
       judged = [base, around].filter_map(round => round.elevation_at(place)).min()
       drawn = facets.filter_map(facet => facet.elevation_at(place)).min()
       expect [judged, drawn].all(found => found is some(limit) and 144.999 < limit < 155.001)
+    }
+  }
+}
+
+fn swing(x: F64, y: F64, reach: Length, from: Bearing? = none, to: Bearing? = none) -> Swing {
+  Swing(at(x, y), Jib { reach, from, to })
+}
+
+fn least(round: Round, swept: Swing) -> F64? {
+  round.elevation_at(round.lowest_place(swept)).map(elevation => elevation.round_to(6))
+}
+
+test "a swing meets a shelf if it touches its side or its curve, or passes right over it" {
+  round = shelf(runway, 100.0, 145.0)
+  expect least(round, swing(1000.0, 150.0, 50)) == 145.0
+  expect least(round, swing(1000.0, 150.0, 49.999)) is none
+  expect least(round, swing(2090.0, 120.0, 50)) == 145.0
+  expect least(round, swing(2090.0, 120.0, 49.999)) is none
+  expect least(shelf(runway, 0.0, 145.0), swing(1000.0, 150.0, 500, 200, 200.001)) == 145.0
+  expect least(shelf([at(30.0, 40.0)], 0.0, 145.0), swing(0.0, 0.0, 80, 0, 90)) == 145.0
+  expect least(shelf([at(30.0, 40.0)], 0.0, 145.0), swing(0.0, 0.0, 80, 90, 0)) is none
+}
+
+test "a cone is lowest nearest to its shelf, and never lower than its inner edge" {
+  round = cone(shelf(runway, 4000.0, 145.0), rise)
+  expect least(round, swing(1000.0, 5000.0, 100)) == 190.0
+  expect least(round, swing(1000.0, 5000.0, 100, 240, 120)) == 192.5
+  expect least(round, swing(1000.0, 5000.0, each(1000, 1500, 1_000_000))) == 145.0
+}
+
+test "a swing meets a cone from inside it, however little" {
+  round = cone(shelf(crossing, 4000.0, 145.0), Rise { ..rise, slope: 10.0 })
+  expect least(round, swing(5900.0, 0.0, each(100, 100.001, 9000))) == 145.0
+  expect least(round, swing(5899.999_999_5, 0.0, 100)) == 145.0
+  expect least(round, swing(5900.0, 0.0, 99.999)) is none
+  expect least(round, swing(5900.0, 0.0, 200, 180, 0)) is none
+
+  // From the middle of a shelf with no radius, the nearest side is 707.107 away.
+  bare = cone(shelf(crossing, 0.0, 145.0), rise)
+  expect least(bare, swing(1000.0, 0.0, 707.107, 10, 80)) == 145.0
+  expect least(bare, swing(1000.0, 0.0, 707.106, 10, 80)) is none
+}
+
+test "no place in a swing is lower under a shelf or a cone than the one that's found" (seed: u32) {
+  var rng = random.new(seed)
+  for _ in 0..10 {
+    base = shelf(awkward_centres(edit rng), [0.0, 30.0, 1000.0][rng.below(3)], 145.0)
+    round = [base, cone(base, Rise { ..rise, width: [1.0, 900.0][rng.below(2)] })][rng.below(2)]
+    from = rng.below(24) * 15
+    swept = swing(
+      F64(rng.between(-4, 4)) * 471.0,
+      F64(rng.between(-4, 4)) * 471.0,
+      Length.units(rng.between(1, 20) * 100_000),
+      Bearing.units(from * 1000),
+      Bearing.units((from + rng.between(1, 23) * 15) % 360 * 1000),
+    )
+
+    found = round.lowest_place(swept)
+    expect swept.nearest(found).distance(found) <= 1e-6
+    for step in 0..=40 {
+      for part in 0..=10 {
+        place = swept.mast.toward(swept.tip(F64(step) / 40.0), F64(part) / 10.0)
+        elevation = round.elevation_at(place) else continue
+        expect round.elevation_at(found) is some(lowest) and lowest <= elevation + 1e-6
+      }
     }
   }
 }

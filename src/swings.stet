@@ -65,6 +65,15 @@ pub fn Swing.nearest(self, place: Point) -> Point {
   (if first.distance(place) <= last.distance(place) { first } else { last }).nearest(place)
 }
 
+// The place in the swing that's nearest to any part of a line.
+pub fn Swing.nearest_to_line(self, line: Segment) -> Point {
+  across = Plane.past(line.from, line.to.minus(line.from).turned_left())
+  places = @arms().map(arm => arm.to)
+    + @arms().filter_map(arm => across.crossing(arm))
+    + [line.nearest(@mast), line.from, line.to, @mast].map(place => @nearest(place))
+  places.min_by(place => line.distance(place)) else panic("the mast is among them")
+}
+
 // The place in the swing that's farthest in a direction, which can't be of length 0.
 pub fn Swing.farthest(self, direction: Point) -> Point {
   if @faces(direction) { return @arm(direction.unit()).to }
