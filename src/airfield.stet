@@ -3,6 +3,7 @@ import ./geometry { Facet, Point, Segment }
 import ./lanes { End }
 import ./measures { Elevation, Length, Level }
 import ./rounds { Round }
+import ./swings { Jib, Swing }
 import ./verdicts { Verdict }
 
 pub table Unit | symbol: Str {
@@ -52,7 +53,23 @@ pub fn Surface.level_at(self, place: Point) -> Level? {
   measures.level(elevation)
 }
 
-pub data Obstacle { name: Text, place: Point, ground: Elevation, height: Length }
+// The place in a swing over which the surface is lowest. It's the mast unless another place is
+// lower, or the surface is over another place and not the mast.
+pub fn Surface.lowest_place(self, swing: Swing) -> Point {
+  if swing.reach == 0.0 { return swing.mast }
+  place = match @shape {
+    :flat(facets) => swing.lowest_under_any(facets) else swing.mast
+    :round(round) => round.lowest_place(swing)
+  }
+
+  level = @level_at(place) else return swing.mast
+  if @level_at(swing.mast) is some(over_mast) and over_mast <= level { swing.mast } else { place }
+}
+
+// `place` is where its mast stands.
+pub data Obstacle { name: Text, place: Point, ground: Elevation, height: Length, jib: Jib? = none }
+
+pub fn Obstacle.swing(self) -> Swing? { Swing(@place, try @jib) }
 
 pub data Airfield {
   name: Text,
@@ -73,19 +90,36 @@ pub fn Airfield.levels_at(self, place: Point) -> List<Level?> {
   @surfaces.map(surface => surface.level_at(place))
 }
 
+// Each surface's lowest level over any of an obstacle.
+pub fn Airfield.levels_over(self, obstacle: Obstacle) -> List<Level?> {
+  claim result.size == @surfaces.size
+  claim if obstacle.jib is none { result == @levels_at(obstacle.place) }
+
+  // A jib never hides a surface that's over the mast, or makes it seem higher.
+  claim every index, surface in @surfaces {
+    if surface.level_at(obstacle.place) is some(over_mast) {
+      result[index] is some(level) and level <= over_mast
+    }
+  }
+
+  swing = obstacle.swing() else return @levels_at(obstacle.place)
+  @surfaces.map(surface => surface.level_at(surface.lowest_place(swing)))
+}
+
+pub fn Airfield.verdict(self, obstacle: Obstacle) -> Verdict {
+  verdicts.judge(@levels_over(obstacle), obstacle.ground, obstacle.height)
+}
+
 pub data Finding { obstacle: Obstacle, verdict: Verdict }
 
 pub fn Airfield.findings(self) -> List<Finding> {
-  // Each obstacle has one finding, in order, which judges it against all the surfaces at its place.
+  // Each obstacle has one finding, in order, which judges it against all the surfaces over it.
   claim result.size == @obstacles.size
   claim every index, obstacle in @obstacles {
     identical(result[index].obstacle, obstacle)
       and result[index].verdict
-        == verdicts.judge(@levels_at(obstacle.place), obstacle.ground, obstacle.height)
+        == verdicts.judge(@levels_over(obstacle), obstacle.ground, obstacle.height)
   }
 
-  @obstacles.map(obstacle => Finding {
-    obstacle,
-    verdict: verdicts.judge(@levels_at(obstacle.place), obstacle.ground, obstacle.height),
-  })
+  @obstacles.map(obstacle => Finding { obstacle, verdict: @verdict(obstacle) })
 }

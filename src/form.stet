@@ -3,6 +3,7 @@ import json { Json }
 import unicode
 import ./airfield { Unit }
 import ./measures { Coordinate, Elevation, Length, Offset, Slope }
+import ./swings { Jib }
 
 pub type Name = Text
   where not unicode.trim(it).is_empty(), "can't be blank",
@@ -27,7 +28,15 @@ pub data Runway { name: Name, ends: [End; 2] }
   where ends[0].x != ends[1].x or ends[0].y != ends[1].y, "has both ends in one place"
 
 pub data End { name: Name, x: Coordinate, y: Coordinate, elevation: Elevation }
-pub data Obstacle { name: Name, x: Coordinate, y: Coordinate, ground: Elevation, height: Length }
+
+pub data Obstacle {
+  name: Name,
+  x: Coordinate,
+  y: Coordinate,
+  ground: Elevation,
+  height: Length,
+  jib: Jib?,
+}
 
 pub type Surface = strip(Strip) | ramp(Ramp) | sides(Sides) | shelf(Shelf) | cone(Cone)
 

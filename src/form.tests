@@ -61,3 +61,38 @@ test "a list that a surface needs can't be empty" {
     `{"name": "A", "unit": "feet", "runways": [], "surfaces": []}`
   ) fails json.Error { .. }
 }
+
+fn jib_refusal(jib: Str) -> Text { refusal(`"height": 57`, "\"height\": 57, \"jib\": \{{jib}}") }
+
+test "a jib may turn between any two directions, or all the way round" {
+  expect jib_refusal(
+    each(
+      `"reach": 0`,
+      `"reach": 1000000, "from": 0, "to": 360`,
+      `"reach": 0.001, "from": 360, "to": 0.001`,
+      `"reach": 60, "from": 359.999, "to": 0`,
+    )
+  ) == "accepted"
+}
+
+test "a jib's bearings come as a pair, and can't point the same way" {
+  expect jib_refusal(each(`"reach": 60, "from": 90`, `"reach": 60, "to": 90`))
+    == `"obstacles[2].jib": needs both "from" and "to", or neither`
+
+  (from, to) = each(("0", "0"), ("90", "90.000"), ("360", "360"), ("360", "0"))
+  expect jib_refusal("\"reach\": 60, \"from\": {from}, \"to\": {to}")
+    == `"obstacles[2].jib": has bearings that point the same way. For a full turn, give 0 to 360 or neither`
+}
+
+test "a mistake in a jib's figures is refused with its place" {
+  expect jib_refusal("") == `"obstacles[2].jib.reach": is needed`
+  expect jib_refusal(each(`"reach": -1`, `"reach": 1000000.001`))
+    == `"obstacles[2].jib.reach": must be 0 to 1000000`
+  expect jib_refusal(`"reach": 60, "from": -1, "to": 90`)
+    == `"obstacles[2].jib.from": must be 0 to 360`
+  expect jib_refusal(`"reach": 60, "from": 1, "to": 360.001`)
+    == `"obstacles[2].jib.to": must be 0 to 360`
+  expect jib_refusal(`"reach": 60, "from": 1.0001, "to": 90`)
+    == `"obstacles[2].jib.from": must have at most 3 digits after the point`
+  expect jib_refusal(`"reach": 60, "form": 1, "too": 90`).contains("form isn't allowed here")
+}

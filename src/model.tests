@@ -2,6 +2,7 @@
 // at a time, straight from the file's numbers, and uses none of the program's geometry.
 import ./form { Form }
 import ./measures { Amount }
+import ./swings { Jib }
 
 data Place { x: F64, y: F64 }
 
@@ -129,4 +130,26 @@ pub fn allowed(obstacle: form.Obstacle, overhead: Roof) -> Int {
 
 pub fn roof_over(written: Form, obstacle: form.Obstacle) -> Roof? {
   roof(written, number(obstacle.x), number(obstacle.y))
+}
+
+// How far a jib turns, in degrees.
+fn turn(jib: Jib) -> F64 {
+  (some(from), some(to)) = (jib.from, jib.to) else return 360.0
+  if to > from { number(to - from) } else { 360.0 - number(from - to) }
+}
+
+// The place that a jib is over, at fractions of its turn and of its reach.
+pub fn under_jib(obstacle: form.Obstacle, jib: Jib, turned: F64, out: F64) -> (F64, F64) {
+  angle = (90.0 - number(jib.from else 0) - turn(jib) * turned).to_radians()
+  distance = number(jib.reach) * out
+  (number(obstacle.x) + distance * angle.cos(), number(obstacle.y) + distance * angle.sin())
+}
+
+// Whether a jib passes within `play` of a place.
+pub fn is_in_swing(obstacle: form.Obstacle, jib: Jib, x: F64, y: F64, play: F64) -> Bool {
+  mast = Place { x: number(obstacle.x), y: number(obstacle.y) }
+  distance = gap(mast, Place { x, y })
+  turned = (810.0 - bearing(mast, Place { x, y }).to_degrees() - number(jib.from else 0)) % 360.0
+  beyond = min(max(turned - turn(jib), 0.0), 360.0 - turned)
+  distance <= number(jib.reach) + play and distance * beyond.to_radians() <= play
 }

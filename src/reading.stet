@@ -41,6 +41,7 @@ fn build(written: Form) -> Airfield {
         and is_at(result.obstacles[index].place, written, listed.x, listed.y)
         and result.obstacles[index].ground == listed.ground
         and result.obstacles[index].height == listed.height
+        and result.obstacles[index].jib == listed.jib
     }
   }
 
@@ -107,6 +108,7 @@ fn build(written: Form) -> Airfield {
       place: place(written, listed.x, listed.y),
       ground: listed.ground,
       height: listed.height,
+      jib: listed.jib,
     }),
   }
 }

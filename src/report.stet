@@ -1,6 +1,7 @@
 // Puts the findings into words.
 import ./airfield { Airfield, Finding }
 import ./measures { plain }
+import ./swings { Jib }
 
 pub fn outcome(field: Airfield, finding: Finding) -> Text {
   // Only what's clear is called clear.
@@ -26,10 +27,17 @@ pub fn reason(field: Airfield, finding: Finding) -> Text {
   }
 
   unit = field.unit.symbol
-  stands = "It stands {plain(finding.obstacle.height)} {unit}"
+  with_jib = finding.obstacle.jib.map(jib => " with {describe(jib, unit)}") else ""
+  stands = "It stands {plain(finding.obstacle.height)} {unit}{with_jib}"
   limit = finding.verdict.limit() else return "{stands}."
   allows = "{stands}, and {field.surfaces[limit.surface].name} allows {limit.allowed} {unit}"
   if limit.allowed < 0 { "{allows}: the ground itself is too high." } else { "{allows}." }
+}
+
+fn describe(jib: Jib, unit: Str) -> Text {
+  length = "a jib of {plain(jib.reach)} {unit}"
+  (some(from), some(to)) = (jib.from, jib.to) else return length
+  "{length} from {plain(from)} to {plain(to)} degrees"
 }
 
 // The number is the one that marks the obstacle on the map.

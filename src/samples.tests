@@ -86,3 +86,26 @@ pub fn with_obstacles(edit rng: Rng, count: Size) -> Text {
   airfield = random_airfield(edit rng).replace("metres", pick(edit rng, ["metres", "feet"]))
   airfield.replace(`"surfaces":`, "\"obstacles\": [{obstacles.join(", ")}], \"surfaces\":")
 }
+
+// The same, with a jib on every obstacle. Round reaches and bearings often just touch an edge.
+pub fn with_cranes(edit rng: Rng, count: Size) -> Text {
+  parts = with_obstacles(edit rng, count).split_text(`"height":`).map(part => copy part)
+  var source = copy parts[0]
+  for part in parts[1..] {
+    source += "\"jib\": {random_jib(edit rng)}, \"height\":{part}"
+  }
+
+  source
+}
+
+fn random_jib(edit rng: Rng) -> Text {
+  reach = pick(edit rng, ["0", "0.4", "30", "50", "62.5", "150", "300", "700", "4000"])
+  if rng.below(3) == 0 { return "\{\"reach\": {reach}}" }
+  steps = [4, 24, 360_000][rng.below(3)]
+  first = rng.below(steps)
+  [from, to] = [first, (first + rng.between(1, steps - 1)) % steps].map(step => {
+    (F64(step) * 360.0 / F64(steps)).to_fixed(3)
+  }) else panic("two")
+
+  "\{\"reach\": {reach}, \"from\": {from}, \"to\": {to}}"
+}

@@ -98,6 +98,12 @@ pub fn Swing.lowest_under(self, facet: Facet) -> Point? {
     .min_by(place => (facet.elevation.at(place), place.distance(@mast)))
 }
 
+// The same for a surface of several facets.
+pub fn Swing.lowest_under_any(self, facets: [Facet]) -> Point? {
+  found = facets.filter_map(facet => @lowest_under(facet).map(place => (place, facet.elevation)))
+  found.min_by(((place, elevation)) => (elevation.at(place), place.distance(@mast)))?.0
+}
+
 // Where a facet's edge comes nearest to the mast, and where it meets the circle, the arms and the
 // facet's other edges. Not all of them are in the swing.
 fn Swing.corners_along(self, bound: Plane, others: [Plane]) -> List<Point> {

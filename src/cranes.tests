@@ -1,0 +1,116 @@
+// Checks the verdicts on cranes with jibs against the plain model, which works one place at a time.
+import json
+import random { Rng }
+import ./airfield { Airfield, Obstacle }
+import ./form { Form }
+import ./geometry { Point }
+import ./measures { Bearing, Length, float }
+import ./model
+import ./reading
+import ./samples
+import ./swings { Jib, Swing }
+
+data Site { written: Form, field: Airfield }
+
+fn random_site(edit rng: Rng, cranes: Size) -> Site {
+  source = samples.with_cranes(edit rng, cranes)
+  Site {
+    written: json.decode<Form>(source) catch e { panic("{e}") },
+    field: reading.read_airfield(source) catch e { panic("{e.message}") },
+  }
+}
+
+// No surface that the model has over this place is missed, or taken to be higher than it is there.
+fn Site.check_place(self, levels: [measures.Level?], x: F64, y: F64) {
+  for index, surface in @written.surfaces {
+    elevation = model.elevation(@written, surface, x, y) else continue
+    expect levels[index] is some(level) and F64(level) <= elevation * 1e6 + 0.51
+  }
+}
+
+test "no surface is lower anywhere in a swing than the level that it's judged by" (seed: u32) {
+  set_time_limit(120s)
+  var rng = random.new(seed)
+  site = random_site(edit rng, 4)
+  for index, crane in site.written.obstacles {
+    jib = crane.jib else panic("it has a jib")
+    levels = site.field.levels_over(site.field.obstacles[index])
+    for turned in [0.0, 1.0] + List.filled_by(16, _ => rng.float()) {
+      for out in [rng.float(), 1.0] {
+        (x, y) = model.under_jib(crane, jib, turned, out)
+        site.check_place(levels, x, y)
+      }
+    }
+  }
+}
+
+// Trying places in a swing would seldom hit an edge or a corner. So this starts from a place that's
+// often on one, and sets up a crane that only just reaches it.
+test "a swing that only just takes in a place meets every surface there" (seed: u32) {
+  set_time_limit(120s)
+  var rng = random.new(seed)
+  site = random_site(edit rng, 30)
+  for target in site.written.obstacles {
+    away = Point { x: F64(rng.between(-4, 4)), y: F64(rng.between(-4, 4)) }.times(30.0)
+    bearing = away.x.atan2(away.y).to_degrees() * 1000.0 + 360_000.0
+    [before, after, reach] = [
+      bearing.floor(),
+      bearing.ceil(),
+      (away.length() * 1000.0).ceil(),
+    ].filter_map(whole => whole.to_int()) else panic("they're finite")
+    jib = Jib {
+      reach: Length.units(reach + [0, 0, 50_000][rng.below(3)]),
+      from: Bearing.units((before - [0, 1, 100_000][rng.below(3)]) % 360_000),
+      to: Bearing.units((after + [1, 100_000][rng.below(2)]) % 360_000),
+    }
+
+    place = Point { x: float(target.x), y: float(target.y) }
+    mast = place.minus(site.field.origin).minus(away)
+    crane = Obstacle { name: "Crane", place: mast, ground: 0, height: 0, jib }
+    site.check_place(site.field.levels_over(crane), place.x, place.y)
+  }
+}
+
+test "each level that a crane is judged by is the model's, at a place in its swing" (seed: u32) {
+  var rng = random.new(seed)
+  site = random_site(edit rng, 10)
+  for number, crane in site.written.obstacles {
+    jib = crane.jib else panic("it has a jib")
+    obstacle = site.field.obstacles[number]
+    for index, found in site.field.levels_over(obstacle) {
+      level = found else continue
+      Point { x, y } =
+        site.field.surfaces[index].lowest_place(Swing(obstacle.place, jib)).plus(site.field.origin)
+      expect model.is_in_swing(crane, jib, x, y, 0.000_002)
+      expect model.elevation(site.written, site.written.surfaces[index], x, y) is some(elevation)
+        and F64(level).is_near(elevation * 1e6, 0.51)
+    }
+  }
+}
+
+// The jib made longer, or wider at one end or the other, or free to turn right round.
+fn grown(jib: Jib, edit rng: Rng) -> List<Jib> {
+  step = [1, 1000, 15_000, 90_000][rng.below(4)]
+  longer = Jib { ..jib, reach: Length.units(jib.reach.units + step) }
+  (some(from), some(to)) = (jib.from, jib.to) else return [longer]
+  free = Jib { ..jib, from: none, to: none }
+  if (from.units - to.units).floor_mod(360_000) <= step { return [longer, free] }
+  [
+    longer,
+    free,
+    Jib { ..jib, from: Bearing.units((from.units - step).floor_mod(360_000)) },
+    Jib { ..jib, to: Bearing.units((to.units + step) % 360_000) },
+  ]
+}
+
+test "a longer jib or a wider swing never allows more height" (seed: u32) {
+  var rng = random.new(seed)
+  field = random_site(edit rng, 20).field
+  for crane in field.obstacles {
+    limit = field.verdict(crane).limit() else continue
+    for jib in grown(crane.jib else panic("it has a jib"), edit rng) {
+      expect field.verdict(Obstacle { ..crane, jib }).limit() is some(after)
+        and after.allowed <= limit.allowed
+    }
+  }
+}
