@@ -110,7 +110,47 @@ pub fn Airfield.verdict(self, obstacle: Obstacle) -> Verdict {
   verdicts.judge(@levels_over(obstacle), obstacle.ground, obstacle.height)
 }
 
-pub data Finding { obstacle: Obstacle, verdict: Verdict }
+// The same crane with a jib of another length, or with none if that's 0.
+pub fn Obstacle.with_reach(self, whole_units: Int) -> Obstacle {
+  claim identical(result, Obstacle { ..self, jib: result.jib })
+  claim (result.jib is none) == (@jib is none or whole_units == 0)
+  claim if result.jib is some(changed) and @jib is some(own) {
+    changed.reach.units == whole_units * 1000 and changed.from == own.from and changed.to == own.to
+  }
+
+  reach = Length.units(whole_units * 1000)
+  Obstacle { ..self, jib: if reach == 0 { none } else { @jib.map(jib => Jib { ..jib, reach }) } }
+}
+
+fn Airfield.is_too_tall(self, obstacle: Obstacle) -> Bool { @verdict(obstacle) is :too_tall(_, _) }
+
+// The greatest whole reach at which a crane would fit, if only its jib makes it too tall.
+fn Airfield.fitting_reach(self, crane: Obstacle) -> Int? {
+  claim (result is not none)
+    == (crane.jib is not none and @is_too_tall(crane) and not @is_too_tall(crane.with_reach(0)))
+
+  // That reach is shorter than its own, and fits. One more unit doesn't, or is no shorter.
+  claim if result is some(reach) and crane.jib is some(jib) {
+    reach >= 0
+      and not @is_too_tall(crane.with_reach(reach))
+      and (reach == 0 or reach * 1000 < jib.reach.units)
+      and ((reach + 1) * 1000 >= jib.reach.units or @is_too_tall(crane.with_reach(reach + 1)))
+  }
+
+  jib = try crane.jib
+  if not @is_too_tall(crane) or @is_too_tall(crane.with_reach(0)) { return none }
+
+  // A longer jib never allows more height, so the range can be halved.
+  var fits = 0, too_long = jib.reach.units.ceil_div(1000)
+  while too_long - fits > 1 {
+    middle = (fits + too_long) / 2
+    if @is_too_tall(crane.with_reach(middle)) { too_long = middle } else { fits = middle }
+  }
+
+  fits
+}
+
+pub data Finding { obstacle: Obstacle, verdict: Verdict, fitting_reach: Int? }
 
 pub fn Airfield.findings(self) -> List<Finding> {
   // Each obstacle has one finding, in order, which judges it against all the surfaces over it.
@@ -119,7 +159,12 @@ pub fn Airfield.findings(self) -> List<Finding> {
     identical(result[index].obstacle, obstacle)
       and result[index].verdict
         == verdicts.judge(@levels_over(obstacle), obstacle.ground, obstacle.height)
+      and result[index].fitting_reach == @fitting_reach(obstacle)
   }
 
-  @obstacles.map(obstacle => Finding { obstacle, verdict: @verdict(obstacle) })
+  @obstacles.map(obstacle => Finding {
+    obstacle,
+    verdict: @verdict(obstacle),
+    fitting_reach: @fitting_reach(obstacle),
+  })
 }

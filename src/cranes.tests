@@ -1,7 +1,7 @@
 // Checks the verdicts on cranes with jibs against the plain model, which works one place at a time.
 import json
 import random { Rng }
-import ./airfield { Airfield, Obstacle }
+import ./airfield { Airfield, Finding, Obstacle }
 import ./form { Form }
 import ./geometry { Point }
 import ./measures { Bearing, Length, float }
@@ -111,6 +111,31 @@ test "a longer jib or a wider swing never allows more height" (seed: u32) {
     for jib in grown(crane.jib else panic("it has a jib"), edit rng) {
       expect field.verdict(Obstacle { ..crane, jib }).limit() is some(after)
         and after.allowed <= limit.allowed
+    }
+  }
+}
+
+fn is_too_tall(field: Airfield, crane: Obstacle) -> Bool { field.verdict(crane) is :too_tall(_, _) }
+
+test "the stated excess and the stated reach each make a crane fit, and no longer jib does" (
+  seed: u32,
+) {
+  var rng = random.new(seed)
+  field = random_site(edit rng, 20).field
+  for Finding { obstacle, verdict, fitting_reach } in field.findings() {
+    jib = obstacle.jib else panic("it has a jib")
+    is_mast_too_tall = is_too_tall(field, Obstacle { ..obstacle, jib: none })
+    expect (fitting_reach is not none) == (verdict is :too_tall(_, _) and not is_mast_too_tall)
+
+    // No height fits where the ground itself is too high.
+    if verdict is :too_tall(_, excess) and Length.of(obstacle.height - excess) is some(height) {
+      expect field.verdict(Obstacle { ..obstacle, height }) is :clear(_)
+    }
+
+    reach = fitting_reach else continue
+    for tried in [0, rng.between(0, reach), reach, reach + 1, reach + rng.between(2, 500)] {
+      changed = Obstacle { ..obstacle, jib: Jib { ..jib, reach: Length.units(tried * 1000) } }
+      expect is_too_tall(field, changed) == (tried > reach)
     }
   }
 }

@@ -40,12 +40,34 @@ fn describe(jib: Jib, unit: Str) -> Text {
   "{length} from {plain(from)} to {plain(to)} degrees"
 }
 
+// What would let a crane keep its height, if only its jib makes it too tall.
+pub fn remedy(field: Airfield, finding: Finding) -> Text? {
+  claim (result is none) == (finding.fitting_reach is none)
+  claim if finding.fitting_reach is some(reach) and result is some(words) {
+    if reach == 0 {
+      words == "Only the mast would fit."
+    } else {
+      words == "A jib of up to {reach} {field.unit.symbol} would fit."
+    }
+  }
+
+  reach = try finding.fitting_reach
+  if reach == 0 { return "Only the mast would fit." }
+  "A jib of up to {reach} {field.unit.symbol} would fit."
+}
+
 // The number is the one that marks the obstacle on the map.
 fn line(field: Airfield, index: Size, finding: Finding) -> Text {
   claim result.starts_with("{index + 1}. {finding.obstacle.name}: {outcome(field, finding)}.")
-  claim result.ends_with(reason(field, finding))
+  claim if remedy(field, finding) is some(words) {
+    result.ends_with("{reason(field, finding)} {words}")
+  } else {
+    result.ends_with(reason(field, finding))
+  }
 
-  "{index + 1}. {finding.obstacle.name}: {outcome(field, finding)}. {reason(field, finding)}"
+  start =
+    "{index + 1}. {finding.obstacle.name}: {outcome(field, finding)}. {reason(field, finding)}"
+  if remedy(field, finding) is some(words) { "{start} {words}" } else { start }
 }
 
 fn lines(field: Airfield, findings: [Finding]) -> List<Text> {

@@ -109,3 +109,22 @@ fn random_jib(edit rng: Rng) -> Text {
 
   "\{\"reach\": {reach}, \"from\": {from}, \"to\": {to}}"
 }
+
+// One level runway that runs east from the origin, with these surfaces and obstacles.
+pub fn level_field(surfaces: Str, obstacles: Str) -> Text {
+  """
+    \{"name": "Test field", "unit": "metres", "runways": [
+      \{"name": "09/27", "ends": [\{"name": "09", "x": 0, "y": 0, "elevation": 100},
+        \{"name": "27", "x": 2000, "y": 0, "elevation": 100}]}],
+     "surfaces": [{surfaces}], "obstacles": [{obstacles}]}
+    """
+}
+
+pub const usual_surfaces = """
+  \{"kind": "strip", "name": "Strip", "runway": "09/27", "width": 200, "beyond_ends": 60},
+  \{"kind": "ramp", "name": "Approach", "end": "27", "offset": 60, "width": 200, "splay": "10%",
+    "sections": [\{"length": 3000, "slope": "2%"}]},
+  \{"kind": "sides", "name": "Sides", "of": ["Strip", "Approach"], "slope": "1 in 5", "top": 145},
+  \{"kind": "shelf", "name": "Shelf", "runways": ["09/27"], "radius": 4000, "elevation": 145},
+  \{"kind": "cone", "name": "Cone", "around": "Shelf", "slope": "5%", "top": 245}
+  """
