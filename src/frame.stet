@@ -27,8 +27,8 @@ pub fn Frame.to_page(self, place: Point) -> Point {
 // The ranges of the file's numbers keep every surface inside this.
 const world = Window { low: at(-1e11, -1e11), high: at(1e11, 1e11) }
 
-// Shows every surface whole. An obstacle that's far from them all is left off, since the surfaces
-// would otherwise shrink to a speck.
+// Shows every surface whole, and the obstacles with their swings. One that's outside the surfaces
+// and far from them all is left off, since they would otherwise shrink to a speck.
 pub fn overview(field: Airfield) -> Frame {
   var places = runway_ends(field)
   for facets in airfield.flat_pieces(field.surfaces) {
@@ -40,9 +40,12 @@ pub fn overview(field: Airfield) -> Frame {
   }
 
   vicinity = Window.around(places).padded(0.25)
-  places.append(
-    field.obstacles.map(obstacle => obstacle.place).filter(place => vicinity.has(place))
-  )
+  for obstacle in field.obstacles {
+    if not vicinity.has(obstacle.place) and field.verdict(obstacle) is :outside { continue }
+    places.push(obstacle.place)
+    if obstacle.swing() is some(swing) { places.append(swing.extent().corners()) }
+  }
+
   Frame.fitting(Window.around(places).padded(0.03))
 }
 

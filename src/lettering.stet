@@ -7,20 +7,11 @@ import ./labels { Room }
 import ./measures
 import ./plan { Plan }
 import ./svg { at }
-import ./verdicts { Verdict }
 
 // A surface's letter on the maps and in the legend: A to Z, and then AA, AB and so on.
 pub fn letter(surface: Size) -> Text {
   last = "{Char(u8(65 + surface % 26))}"
   if surface < 26 { last } else { letter(surface / 26 - 1) + last }
-}
-
-pub fn verdict_style(verdict: Verdict) -> Str {
-  match verdict {
-    :clear(_) => "clear"
-    :too_tall(_, _) => "tall"
-    :outside => "outside"
-  }
 }
 
 // `detail` is the ground that a closer map shows. Whatever is cramped in there is left to that map.
@@ -70,10 +61,8 @@ fn obstacles(map: Plan, findings: [Finding], edit room: Room) -> List<Html> {
     finding = findings[index]
     if not map.frame.ground.has(finding.obstacle.place) { continue }
     spot = map.frame.to_page(finding.obstacle.place)
-    style = verdict_style(finding.verdict)
-    dots.push(
-      "<circle class='{style} dot' cx='{svg.pixels(spot.x)}' cy='{svg.pixels(spot.y)}' r='4'><title>{index + 1}. {finding.obstacle.name}</title></circle>\n"
-    )
+    style = svg.verdict_style(finding.verdict)
+    dots.push(svg.circle("{style} dot", spot, 4.0, "{index + 1}. {finding.obstacle.name}"))
     centre = room.reserve_near(spot, badge_size("{index + 1}").plus(at(2.0, 2.0))) else continue
     leaders.push(svg.path("leader", [spot, centre]))
     numbers.append(badge(style, centre, "{index + 1}"))

@@ -8,8 +8,9 @@ import ./measures { Coordinate, float }
 import ./model { Roof }
 import ./printout { Mark, Panel, Ruler, blur, number }
 import ./reading
-import ./samples { marlow }
+import ./samples { level_field, marlow, usual_surfaces }
 import ./sheet
+import ./verdicts { Verdict }
 
 data Chart { panel: Panel, east: Ruler, north: Ruler }
 
@@ -42,13 +43,18 @@ fn Chart.play(self) -> F64 { blur + 3.0 * @east.scale }
 fn Chart.borders(self) -> List<Mark> { [@panel.only("path.border"), @panel.only("path.step")] }
 
 // The overview is the first chart, and any close-up is the second.
-data Drawn { written: Form, sheet: Panel, charts: List<Chart> }
+data Drawn { written: Form, sheet: Panel, charts: List<Chart>, verdicts: List<Verdict> }
 
 fn Drawn.new(source: Str, interval: Int? = none) -> Drawn {
   field = reading.read_airfield(source) catch e { panic("{e.message}") }
   written = json.decode<Form>(source) catch e { panic("{e}") }
   whole = printout.read(sheet.draw(field, field.findings(), interval))
-  Drawn { written, sheet: whole, charts: whole.around_each("path.runway").map(map => Chart(map)) }
+  Drawn {
+    written,
+    sheet: whole,
+    charts: whole.around_each("path.runway").map(map => Chart(map)),
+    verdicts: field.findings().map(finding => finding.verdict),
+  }
 }
 
 fn Drawn.unit(self) -> Str {
@@ -89,6 +95,7 @@ fn Drawn.check(self, seed: u32 = 0) {
     @check_scale(chart)
     @check_runways(chart)
     @check_obstacles(chart)
+    @check_swings(chart)
     @check_verdict_colours(chart)
     @check_areas(chart, edit rng)
     @check_letters(chart)
@@ -173,6 +180,13 @@ fn Drawn.check_close_up(self) {
 // Each surface is listed once, in order. Its colour is its own among the first twelve, and its
 // letter always is.
 fn Drawn.check_legend(self) {
+  meaning = "The swing of a crane's jib, to scale and in its verdict's colour"
+  if @written.obstacles.any(obstacle => obstacle.jib is not none) {
+    expect @sheet.symbol(meaning).matches("circle.swing")
+  } else {
+    expect not @sheet.marks.any(mark => mark.words == meaning)
+  }
+
   legend = @sheet.legend()
   expect legend.map(entry => entry.name) == @written.surfaces.map(surface => copy surface.name())
   expect Set.of(legend.map(entry => entry.letter)).size == legend.size
@@ -215,7 +229,55 @@ fn Drawn.check_letters(self, chart: Chart) {
   }
 }
 
-// A dot, and the badge with its number, have the legend's colour for the obstacle's verdict.
+// A swing's outline is the model's, and is cut off at the map's edge. It's beneath all that a
+// reader needs to see. The overview holds the whole of it, if any surface governs the crane.
+fn Drawn.check_swings(self, chart: Chart) {
+  frame = chart.panel.only("rect.frame").box()
+  marks = chart.panel.marks
+  for index, crane in @written.obstacles {
+    found = marks.find_where(mark => mark.words == "Swing of {index + 1}. {crane.name}")
+    jib = crane.jib else {
+      expect found is none
+      continue
+    }
+
+    places = [(0.0, 0.0)] + List.filled_by(13, step => (F64(step) / 12.0, 1.0))
+    spots = places.map(((turned, out)) => {
+      (x, y) = model.under_jib(crane, jib, turned, out)
+      Point { x: chart.east.to_pixel(x), y: chart.north.to_pixel(y) }
+    })
+
+    if chart == @charts[0] and @verdicts[index] is not :outside {
+      expect spots.all(spot => frame.has(spot))
+    }
+
+    position = found else {
+      expect not spots.any(spot => frame.padded(-0.000_1).has(spot))
+      continue
+    }
+
+    // The grid is only read to a hundredth of a pixel, which tells more the farther it's carried.
+    swing = marks[position]
+    radius = float(jib.reach) * chart.east.scale
+    play = blur * (2.0 + (radius + spots[0].distance(frame.centre())) / 1000.0)
+    expect swing.tag
+      == if jib.from is none or (jib.from == 0 and jib.to == 360) { "circle" } else { "path" }
+    expect swing.place().distance(spots[0]) <= play
+    expect spots[1..].all(spot => swing.distance(spot) <= play + radius / 250.0)
+    for corner in swing.lines.flat_map(line => line) {
+      place = chart.to_ground(corner)
+      expect model.is_in_swing(crane, jib, place.x, place.y, play / chart.east.scale)
+    }
+
+    expect chart.panel.only("svg").box() == frame
+    expect marks[..position].all(mark => {
+      ["land", "area", "grid", "axis", "swing", "svg"].any(style => mark.matches(style))
+    })
+  }
+}
+
+// A dot, the badge with its number and its swing have the legend's colour for the obstacle's
+// verdict. The model has no verdict for a whole swing, so that one is the report's.
 fn Drawn.check_verdict_colours(self, chart: Chart) {
   colours = ["Clear", "Too tall", "Outside all surfaces"].map(meaning => {
     @sheet.colour(@sheet.symbol(meaning))
@@ -223,15 +285,25 @@ fn Drawn.check_verdict_colours(self, chart: Chart) {
 
   expect Set.of(colours).size == 3
   for index, obstacle in @written.obstacles {
-    expected = match model.roof_over(@written, obstacle) {
-      some(roof) if float(obstacle.height) <= F64(model.allowed(obstacle, roof)) => colours[0]
-      some(_) => colours[1]
-      none => colours[2]
+    expected = if obstacle.jib is none {
+      match model.roof_over(@written, obstacle) {
+        some(roof) if float(obstacle.height) <= F64(model.allowed(obstacle, roof)) => colours[0]
+        some(_) => colours[1]
+        none => colours[2]
+      }
+    } else {
+      match @verdicts[index] {
+        :clear(_) => colours[0]
+        :too_tall(_, _) => colours[1]
+        :outside => colours[2]
+      }
     }
 
-    for mark in chart.panel.all("circle.dot") + chart.panel.all("rect.badge") {
+    for mark in ["circle.dot", "rect.badge", "swing"].flat_map(kind => chart.panel.all(kind)) {
       words = if mark.tag == "rect" { chart.panel.after(mark).words } else { mark.words }
-      if words.cut('.').0 == "{index + 1}" { expect @sheet.colour(mark) == expected }
+      if words.trim_prefix("Swing of ").cut('.').0 == "{index + 1}" {
+        expect @sheet.colour(mark) == expected
+      }
     }
   }
 }
@@ -552,4 +624,36 @@ test "on a crowded site, what's too tall is never hidden by what isn't" (seed: u
 
   drawn.check_obstacles(whole)
   drawn.check_verdict_colours(whole)
+}
+
+test "any crane's swing is drawn to scale, in its verdict's colour" (seed: u32) {
+  set_time_limit(120s)
+  var rng = random.new(seed)
+  drawn = Drawn(samples.with_cranes(edit rng, 6), 1000)
+  for chart in drawn.charts {
+    drawn.check_obstacles(chart)
+    drawn.check_swings(chart)
+    drawn.check_verdict_colours(chart)
+  }
+
+  drawn.check_legend()
+}
+
+test "a far crane is on the overview if its jib reaches a surface, and not if it's turned away" {
+  (bearings, dots) = each((`"from": 170, "to": 190`, 1), (`"from": 270, "to": 90`, 0))
+  drawn = Drawn(level_field(usual_surfaces, """
+    \{"name": "Far", "x": 1000, "y": 40000, "ground": 0, "height": 9,
+      "jib": \{"reach": 35000, {bearings}}}
+    """))
+  drawn.check()
+  expect drawn.charts[0].panel.all("circle.dot").size == dots
+}
+
+test "a swing that's almost a full turn, or almost none, keeps its shape" {
+  (from, to) = each(("90.001", "90"), ("90", "90.001"), ("0", "360"), ("0", "180"))
+  Drawn(level_field(usual_surfaces, """
+    \{"name": "Crane", "x": 1000, "y": 1500, "ground": 0, "height": 9,
+      "jib": \{"reach": 900, "from": {from}, "to": {to}}}
+    """))
+    .check()
 }

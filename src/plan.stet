@@ -1,11 +1,12 @@
-// Draws one map: who governs where, the borders, the contours and a scale.
+// Draws one map: who governs where, the borders, the contours, the swings and a scale.
 import markup
-import ./airfield { Airfield }
+import ./airfield { Airfield, Finding }
 import ./contours { Contour }
 import ./envelope { Envelope }
 import ./frame { Frame }
 import ./geometry { Point }
 import ./svg { at }
+import ./swings { Swing }
 
 pub data Plan { frame: Frame, lowest: Envelope, interval: Int, contours: List<Contour> }
 
@@ -20,10 +21,11 @@ pub fn survey(field: Airfield, frame: Frame, wanted_interval: Int?) -> Plan {
 // The room that the grid's numbers and the scale bar take below the map.
 pub const footer_height: F64 = 60.0
 
-pub fn Plan.draw(self, field: Airfield) -> List<Html> {
+pub fn Plan.draw(self, field: Airfield, findings: [Finding]) -> List<Html> {
   var drawn: List<Html> = [svg.rectangle("land", @frame.page())]
   drawn.append(@areas(field))
   drawn.append(@grid(field.origin))
+  drawn.append(@swings(findings))
   drawn.push(svg.paths("contour", @contours.map(contour => @on_page(contour.path))))
   drawn.push(@borders("border", is_step: false))
   drawn.push(@borders("step", is_step: true))
@@ -51,6 +53,34 @@ fn Plan.areas(self, field: Airfield) -> List<Html> {
   }
 
   drawn
+}
+
+// These are only outlines, and come before the other lines, so that they hide nothing. Those that
+// are too tall are on top.
+fn Plan.swings(self, findings: [Finding]) -> List<Html> {
+  order = List
+    .filled_by(findings.size, index => index)
+    .sorted_by(index => findings[index].verdict is :too_tall(_, _))
+  var drawn = List<Html>()
+  for index in order {
+    finding = findings[index]
+    swing = finding.obstacle.swing() else continue
+    if @frame.ground.nearest(swing.mast).distance(swing.mast) > swing.reach { continue }
+    style = "{svg.verdict_style(finding.verdict)} swing"
+    drawn.push(@outline(swing, style, "Swing of {index + 1}. {finding.obstacle.name}"))
+  }
+
+  if drawn.is_empty() { [] } else { [svg.clipped(@frame.page().high, drawn)] }
+}
+
+fn Plan.outline(self, swing: Swing, style: Str, title: Str) -> Html {
+  mast = @frame.to_page(swing.mast)
+  radius = swing.reach * @frame.scale
+  if swing.is_circle() { return svg.circle(style, mast, radius, title) }
+
+  // An arc is given by its ends, which place it poorly if they're nearly opposite or together.
+  rim = @on_page([0.0, 0.25, 0.5, 0.75, 1.0].map(fraction => swing.tip(fraction)))
+  svg.sector(style, mast, radius, rim, title)
 }
 
 fn Plan.borders(self, style: Str, is_step: Bool) -> Html {

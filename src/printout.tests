@@ -1,5 +1,6 @@
 // Reads a finished sheet back from its SVG, for tests that measure it as a person would. It knows
 // nothing of how the sheet was laid out.
+import math { tau }
 import ./geometry { Point, Segment, Window }
 
 // One shape or piece of text, with its place on the paper.
@@ -8,8 +9,8 @@ pub data Mark {
   styles: List<Text>,
   words: Text,  // a text's own, or a shape's title
 
-  // A path's lines, a rectangle's corners, a dot's centre, or the point that a text is anchored at,
-  // halfway up its letters.
+  // A path's lines, a rectangle's corners, a circle's centre and then its rim, or the point that a
+  // text is anchored at, halfway up its letters.
   lines: List<List<Point>>,
   groups: List<Int>,  // those that it's in, outermost first
 }
@@ -122,6 +123,17 @@ pub fn read(drawing: Str) -> Panel {
         angle: number(between(element, "rotate(", ")") else "0").to_radians(),
       })
       "/g" => _ = open.pop()
+      "svg" => marks.push(Mark {
+        tag: "svg",
+        styles: [],
+        words,
+        lines: [
+          [Point { x: 0.0, y: 0.0 }, pair(element, "width", "height")].map(
+            corner => on_paper(corner, open)
+          ),
+        ],
+        groups: open.map(group => group.id),
+      })
       "title" => marks[marks.size - 1].words = words
       "/title" | "/text" | "/path" | "/circle" | "/svg" => {}
       tag => marks.push(Mark {
@@ -152,18 +164,46 @@ fn pair(element: Str, x: Str, y: Str) -> Point {
 
 fn outline(tag: Str, element: Str) -> List<List<Point>> {
   match tag {
-    "circle" => [[pair(element, "cx", "cy")]]
+    "circle" => {
+      centre = pair(element, "cx", "cy")
+      start = centre.plus(Point { x: number(attribute(element, "r")), y: 0.0 })
+      [[centre], [start] + turning(centre, start, tau)]
+    }
     "text" => [[pair(element, "x", "y").minus(Point { x: 0.0, y: 4.0 })]]
     "rect" => {
       low = pair(element, "x", "y")
       [Window { low, high: low.plus(pair(element, "width", "height")) }.corners()]
     }
     "path" => attribute(element, "d").split('M').list()[1..].map(line => {
-      corners = line.trim_suffix("Z").split('L').map(corner => point(corner))
+      parts = line.trim_suffix("Z").split('A').list()
+      var corners = parts[0].split('L').map(corner => point(corner))
+      for part in parts[1..] { corners.append(arc(corners[corners.size - 1], part)) }
       if line.ends_with("Z") { corners + [corners[0]] } else { corners }
     })
     else => panic("a sheet has no {tag}")
   }
+}
+
+// Points along an arc of less than half a turn, clockwise on the paper, without its start.
+fn arc(start: Point, figures: Str) -> List<Point> {
+  (radii, some(place)) =
+    figures.cut_text(" 0 0 1 ") else panic("{figures} should be a short clockwise arc")
+  radius = point(radii).x
+  expect point(radii).y == radius
+  end = point(place)
+  half = start.distance(end) / 2.0
+  if not 0.0 < half < radius { return [end] }
+  inward = end.minus(start).turned_left().unit()
+  centre = start.toward(end, 0.5).plus(inward.times((radius * radius - half * half).sqrt()))
+  turning(centre, start, 2.0 * (half / radius).asin())
+}
+
+fn turning(centre: Point, start: Point, whole: F64) -> List<Point> {
+  spoke = start.minus(centre)
+  List.filled_by(36, step => {
+    angle = whole * F64(step + 1) / 36.0
+    centre.plus(spoke.times(angle.cos())).plus(spoke.turned_left().times(angle.sin()))
+  })
 }
 
 fn on_paper(local: Point, groups: [Group]) -> Point {

@@ -25,7 +25,7 @@ fn Page.add_heading(edit self, words: Str) {
 }
 
 fn Page.add_map(edit self, map: Plan, field: Airfield, findings: [Finding], detail: Window?) {
-  content = map.draw(field) + lettering.label(map, field, findings, detail)
+  content = map.draw(field, findings) + lettering.label(map, field, findings, detail)
   @add(content, map.frame.page().high.y + plan.footer_height)
 }
 
@@ -85,6 +85,12 @@ fn symbol_legend() -> List<(List<Html>, Text)> {
   ]
 }
 
+fn swing_legend(field: Airfield) -> List<(List<Html>, Text)> {
+  if field.obstacles.all(obstacle => obstacle.jib is none) { return [] }
+  sample = svg.circle("swing", swatch.centre(), 8.0, "Swing")
+  [([sample], "The swing of a crane's jib, to scale and in its verdict's colour")]
+}
+
 pub fn draw(field: Airfield, findings: [Finding], interval: Int?) -> Text {
   var page = Page {}
   page.add(title(field, findings), 76.0)
@@ -94,6 +100,7 @@ pub fn draw(field: Airfield, findings: [Finding], interval: Int?) -> Text {
   page.add_map(whole, field, findings, close_up.map(near => near.ground))
   page.add_legend(surface_legend(field, whole))
   page.add_legend(symbol_legend())
+  page.add_legend(swing_legend(field))
   if close_up is some(near) {
     page.add_heading("Near the runways (the dashed box above)")
     page.add_map(plan.survey(field, near, interval), field, findings, none)

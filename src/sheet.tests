@@ -49,6 +49,7 @@ test "the stylesheet fills an area with its colour, and anchors text where it's 
   for rule in [
     `.area { fill: currentColor; stroke: currentColor;`,
     `.dot, .badge { fill: currentColor;`,
+    `.swing { fill: none; stroke: currentColor;`,
     `.mast.tall { stroke: currentColor;`,
     `.centred { text-anchor: middle }`,
     `.right { text-anchor: end }`,

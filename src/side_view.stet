@@ -47,7 +47,7 @@ fn axes(slice: Section, finding: Finding) -> Axes {
 pub fn draw(field: Airfield, index: Size, finding: Finding) -> List<Html> {
   slice = section.through(field, finding.obstacle.place)
   view = axes(slice, finding)
-  style = lettering.verdict_style(finding.verdict)
+  style = svg.verdict_style(finding.verdict)
   badge_width = lettering.badge_size("{index + 1}").x
   var drawn = lettering.badge(style, at(badge_width / 2.0, 14.0), "{index + 1}")
   drawn.push(fitted("name", at(badge_width + 6.0, 19.0), finding.obstacle.name, 1.2))

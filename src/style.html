@@ -24,6 +24,7 @@
   .leader { stroke: #22303c; stroke-width: .8 }
   .clear { color: #1c7a43 } .tall { color: #c62828 } .outside { color: #5d6b78 }
   .dot, .badge { fill: currentColor; stroke: #fff }
+  .swing { fill: none; stroke: currentColor; stroke-width: 1.5 }
   .badge { rx: 9px }
   .number { fill: #fff; font-weight: bold }
   .name { font-size: 14px; font-weight: bold }

@@ -1,6 +1,7 @@
 // What the map and the side views share. On the page, y runs down.
 import markup
 import ./geometry { Point, Window }
+import ./verdicts { Verdict }
 
 pub fn at(x: F64, y: F64) -> Point { Point { x, y } }
 
@@ -21,6 +22,22 @@ pub fn rectangle(style: Str, box: Window) -> Html {
   "<rect class='{style}' x='{pixels(box.low.x)}' y='{pixels(box.low.y)}' width='{pixels(size.x)}' height='{pixels(size.y)}'/>\n"
 }
 
+pub fn circle(style: Str, centre: Point, radius: F64, title: Str) -> Html {
+  "<circle class='{style}' cx='{pixels(centre.x)}' cy='{pixels(centre.y)}' r='{pixels(radius)}'><title>{title}</title></circle>\n"
+}
+
+// Its arc runs clockwise through the points of `rim`, which are less than half a turn apart.
+pub fn sector(style: Str, centre: Point, radius: F64, rim: [Point], title: Str) -> Html {
+  size = pixels(radius)
+  arcs = rim[1..].map(end => "A{size} {size} 0 0 1 {pixels(end.x)} {pixels(end.y)}").join("")
+  "<path class='{style}' d='{polyline([centre, rim[0]])}{arcs}Z'><title>{title}</title></path>\n"
+}
+
+// Shows only what's between the origin and `corner`.
+pub fn clipped(corner: Point, content: [Html]) -> Html {
+  "<svg width='{pixels(corner.x)}' height='{pixels(corner.y)}' overflow='hidden'>\n{content}</svg>\n"
+}
+
 // `place` is on the text's baseline.
 pub fn text(style: Str, place: Point, words: Str) -> Html {
   "<text class='{style}' x='{pixels(place.x)}' y='{pixels(place.y)}'>{words}</text>\n"
@@ -38,6 +55,14 @@ pub fn turned(place: Point, direction: Point, content: Html) -> Html {
 
 // The style that gives a surface its colour. style.html has one for each of these numbers.
 pub fn tint(surface: Size) -> Text { "tint{surface % 12}" }
+
+pub fn verdict_style(verdict: Verdict) -> Str {
+  match verdict {
+    :clear(_) => "clear"
+    :too_tall(_, _) => "tall"
+    :outside => "outside"
+  }
+}
 
 // The least of 1, 2, 5, 10, 20 and so on that's at least `least`.
 pub fn round_step(least: F64) -> Int {

@@ -1,5 +1,5 @@
 // A crane's jib, and the ground that it can pass over.
-import ./geometry { Facet, Plane, Point, Segment }
+import ./geometry { Facet, Plane, Point, Segment, Window }
 import ./measures { Bearing, Length, float }
 
 // It turns clockwise from one bearing to the other, or all the way round if it has none.
@@ -79,6 +79,10 @@ pub fn Swing.farthest(self, direction: Point) -> Point {
   if @faces(direction) { return @arm(direction.unit()).to }
   [first, last] = @arms()
   [@mast, first.to, last.to].max_by(place => place.dot(direction)) else panic("there are three")
+}
+
+pub fn Swing.extent(self) -> Window {
+  Window.around([0.0, 90.0, 180.0, 270.0].map(bearing => @farthest(heading(bearing))))
 }
 
 // The place in the swing over which a facet is lowest, or none if it's over none of the swing.
