@@ -168,3 +168,13 @@ pub fn Airfield.findings(self) -> List<Finding> {
     fitting_reach: @fitting_reach(obstacle),
   })
 }
+
+// A place in a crane's swing that sets its limit. Returns none if the mast alone would be allowed
+// the same height by the same surface.
+pub fn Airfield.limiting_place(self, finding: Finding) -> Point? {
+  swing = try finding.obstacle.swing()
+  limit = try finding.verdict.limit()
+  own = @verdict(finding.obstacle.with_reach(0)).limit()
+  if own?.surface == limit.surface and own?.allowed == limit.allowed { return none }
+  @surfaces[limit.surface].lowest_place(swing)
+}

@@ -1,13 +1,15 @@
 // Cuts an upright slice through an obstacle, and finds the surfaces along it.
-import ./airfield { Airfield }
+import ./airfield { Airfield, Finding }
 import ./geometry { Point }
 import ./measures { Level }
 import ./verdicts
 
-// The slice starts at the nearest point of a runway's centre line, and passes through the obstacle.
+// What distances are measured from. A slice from a mast follows its jib.
+pub type Start = runway(Size) | mast(direction: Point, reach: F64)
+
 pub data Section {
-  runway: Size,
-  distance: F64,  // from the start to the obstacle
+  start: Start,
+  distance: F64,  // from the start to the place that sets the limit
   samples: List<Sample>,
 }
 
@@ -15,6 +17,22 @@ pub data Sample { along: F64, levels: List<Level?> }
 
 const steps = 500
 
+pub fn of(field: Airfield, finding: Finding) -> Section {
+  mast = finding.obstacle.place
+  (some(place), some(swing)) =
+    (field.limiting_place(finding), finding.obstacle.swing()) else return through(field, mast)
+
+  // It shows the jib's length again behind the mast and beyond the tip.
+  direction = place.minus(mast).unit()
+  distance = place.distance(mast)
+  Section {
+    start: :mast(direction, swing.reach),
+    distance,
+    samples: samples_along(field, place, direction, distance, -swing.reach, 3.0 * swing.reach),
+  }
+}
+
+// The slice starts at the nearest point of a runway's centre line, and passes through the place.
 pub fn through(field: Airfield, place: Point) -> Section {
   runway = field.runways.find_min_by(runway => runway.centre_line().distance(place))
     else panic("an airfield has a runway")
@@ -29,18 +47,31 @@ pub fn through(field: Airfield, place: Point) -> Section {
     centre_line.to.minus(centre_line.from).unit().turned_left()
   }
 
-  // Steps are counted from the obstacle, so that one sample is exactly what it was judged by.
-  step = max(distance * 1.4, centre_line.length() / 4.0) / F64(steps)
-  before = (distance / step).floor().to_int(0, steps) else panic("the slice reaches the obstacle")
-  samples = List.filled_by(steps + 1, index => {
+  length = max(distance * 1.4, centre_line.length() / 4.0)
+  samples = samples_along(field, place, direction, distance, 0.0, length)
+  Section { start: :runway(runway), distance, samples }
+}
+
+// `place` is at `distance` along the slice, and the samples cover `length` from about `first`.
+fn samples_along(
+  field: Airfield,
+  place: Point,
+  direction: Point,
+  distance: F64,
+  first: F64,
+  length: F64,
+) -> List<Sample> {
+  // Steps are counted from the place, so that one sample is exactly what was judged.
+  step = length / F64(steps)
+  before =
+    ((distance - first) / step).floor().to_int(0, steps) else panic("the slice reaches the place")
+  List.filled_by(steps + 1, index => {
     offset = F64(index - before) * step
     Sample {
       along: distance + offset,
       levels: field.levels_at(place.plus(direction.times(offset))),
     }
   })
-
-  Section { runway, distance, samples }
 }
 
 // An unbroken stretch of one surface. Each point is a distance along the slice and an elevation.

@@ -14,7 +14,7 @@ test "a slice to the ridge passes under a strip, a ramp, its side, the shelf and
   field = reading.read_airfield(marlow)
   section = through(field, field.obstacles[3].place)
   runs = section.governing()
-  expect section.runway == 1 and section.distance.is_near(5028.916, 0.001)
+  expect section.start == :runway(1) and section.distance.is_near(5028.916, 0.001)
   expect runs.map(run => field.surfaces[run.surface].name[..])
     == ["Strip 14/32", "Approach 32", "Transitional 14/32", "Inner horizontal", "Conical"]
 

@@ -51,6 +51,7 @@ test "the stylesheet fills an area with its colour, and anchors text where it's 
     `.dot, .badge { fill: currentColor;`,
     `.swing { fill: none; stroke: currentColor;`,
     `.mast.tall { stroke: currentColor;`,
+    `.jib.tall { stroke: currentColor;`,
     `.centred { text-anchor: middle }`,
     `.right { text-anchor: end }`,
   ] {

@@ -1,10 +1,11 @@
-// Draws an obstacle from the side, under the surfaces between it and the nearest runway.
+// Draws an obstacle from the side, under the surfaces between it and the nearest runway, or under
+// those along its jib.
 import markup
 import ./airfield { Airfield, Finding }
 import ./geometry { Point, Window }
 import ./labels
 import ./lettering
-import ./measures { float, plain }
+import ./measures { Amount, float, plain }
 import ./report
 import ./section { Run, Section }
 import ./svg { at }
@@ -38,25 +39,35 @@ fn axes(slice: Section, finding: Finding) -> Axes {
   margin = max(needed.size().y * 0.15, 2.0)
   Axes {
     range: Window {
-      low: at(0.0, needed.low.y - margin),
+      low: at(
+        if slice.start is :mast(_, _) { slice.samples[0].along } else { 0.0 },
+        needed.low.y - margin,
+      ),
       high: needed.high.plus(at(0.0, margin * 1.8)),
     },
   }
 }
 
 pub fn draw(field: Airfield, index: Size, finding: Finding) -> List<Html> {
-  slice = section.through(field, finding.obstacle.place)
+  slice = section.of(field, finding)
   view = axes(slice, finding)
   style = svg.verdict_style(finding.verdict)
   badge_width = lettering.badge_size("{index + 1}").x
   var drawn = lettering.badge(style, at(badge_width / 2.0, 14.0), "{index + 1}")
   drawn.push(fitted("name", at(badge_width + 6.0, 19.0), finding.obstacle.name, 1.2))
   drawn.push(svg.text("{style} outcome", at(0.0, 40.0), report.outcome(field, finding)))
-  drawn.push(fitted("note", at(0.0, 57.0), report.reason(field, finding), 1.0))
+  reason = report.reason(field, finding)
+  if report.remedy(field, finding) is some(remedy) {
+    drawn.push(fitted("note", at(0.0, 53.0), reason, 1.0))
+    drawn.push(fitted("note", at(0.0, 66.0), remedy, 1.0))
+  } else {
+    drawn.push(fitted("note", at(0.0, 57.0), reason, 1.0))
+  }
+
   drawn.push(svg.rectangle("land", plot))
   drawn.append(view.surfaces(field, slice))
   drawn.append(view.rulers(field, slice))
-  drawn.append(view.obstacle(slice.distance, finding, field.unit.symbol))
+  drawn.append(view.obstacle(slice, finding, field.unit.symbol))
   drawn
 }
 
@@ -117,22 +128,44 @@ fn Axes.visible(self, run: Run) -> List<List<Point>> {
 fn Axes.rulers(self, field: Airfield, slice: Section) -> List<Html> {
   var drawn: List<Html> = [svg.rectangle("frame", plot)]
   for elevation in svg.ticks(@range.low.y, @range.high.y, svg.round_step(28.0 / @scale().y)) {
-    left = @to_page(at(0.0, F64(elevation)))
+    left = @to_page(at(@range.low.x, F64(elevation)))
     drawn.push(svg.path("grid", [left, at(plot.high.x, left.y)]))
     drawn.push(svg.text("axis right", left.plus(at(-5.0, 3.5)), "{elevation}"))
   }
 
-  for distance in svg.ticks(0.0, @range.high.x, svg.round_step(60.0 / @scale().x)) {
-    foot = @to_page(at(F64(distance), @range.low.y))
+  // A short jib's view may not span a whole unit, so its ticks are counted in thousandths.
+  parts = if slice.start is :mast(_, _) { 1000 } else { 1 }
+  step = svg.round_step(60.0 * F64(parts) / @scale().x)
+  for tick in svg.ticks(@range.low.x * F64(parts), @range.high.x * F64(parts), step) {
+    distance = Amount.units(tick * (1000 / parts))
+    foot = @to_page(at(float(distance), @range.low.y))
     drawn.push(svg.path("border", [foot, foot.plus(at(0.0, 4.0))]))
-    drawn.push(svg.text("axis centred", foot.plus(at(0.0, 15.0)), distance.with_commas()))
+    drawn.push(svg.text("axis centred", foot.plus(at(0.0, 15.0)), plain(distance).with_commas()))
   }
 
   stretch = two_figures(@scale().y / @scale().x)
-  runway = field.runways[slice.runway].name
-  caption = "Elevation against distance from runway {runway}, in {field.unit.name}. Heights are drawn ×{stretch}."
+  start = match slice.start {
+    :runway(runway) => "runway {field.runways[runway].name}"
+    :mast(_, _) => "the mast"
+  }
+
+  caption =
+    "Elevation against distance from {start}, in {field.unit.name}. Heights are drawn ×{stretch}."
   drawn.push(svg.text("axis", at(plot.low.x, plot.high.y + 30.0), caption))
+  if slice.start is :mast(direction, _) {
+    place = "{three_places(slice.distance)} {field.unit.symbol} from the mast"
+    words = "The limit is set {place}, on a bearing of {bearing(direction)} degrees."
+    drawn.push(svg.text("axis", at(plot.low.x, plot.high.y + 43.0), words))
+  }
+
   drawn
+}
+
+// As precise as the file's own numbers.
+fn three_places(number: F64) -> Text { number.to_fixed(3).without_trailing_zeros() }
+
+fn bearing(direction: Point) -> Text {
+  three_places((direction.x.atan2(direction.y).to_degrees().round_to(3) + 360.0) % 360.0)
 }
 
 // With one decimal place, or as many more as it takes to show two figures.
@@ -141,7 +174,8 @@ fn two_figures(number: F64) -> Text {
   number.to_fixed(max(1 - leading, 1))
 }
 
-fn Axes.obstacle(self, distance: F64, finding: Finding, unit: Str) -> List<Html> {
+fn Axes.obstacle(self, slice: Section, finding: Finding, unit: Str) -> List<Html> {
+  distance = if slice.start is :mast(_, _) { 0.0 } else { slice.distance }
   ground = float(finding.obstacle.ground)
   foot = @to_page(at(distance, ground))
   top = @to_page(at(distance, ground + float(finding.obstacle.height)))
@@ -155,9 +189,16 @@ fn Axes.obstacle(self, distance: F64, finding: Finding, unit: Str) -> List<Html>
   ]
 
   limit = finding.verdict.limit() else return drawn
-  allowed = @to_page(at(distance, ground + F64(limit.allowed)))
+  allowed = @to_page(at(slice.distance, ground + F64(limit.allowed)))
   if finding.verdict is :too_tall(_, _) {
     drawn.push(svg.path("mast tall", lattice(at(foot.x, min(allowed.y, foot.y)), top)))
+  }
+
+  if slice.start is :mast(_, reach) {
+    tip = at(top.x + reach * @scale().x, top.y)
+    style = if finding.verdict is :too_tall(_, _) { "jib tall" } else { "jib" }
+    drawn.push(svg.path(style, [top, tip, top.plus(at(0.0, 6.0))]))
+    drawn.push(svg.path("guide", [at(foot.x, allowed.y), allowed, at(allowed.x, plot.high.y)]))
   }
 
   drawn.push(svg.path("rule", [allowed.minus(at(10.0, 0.0)), allowed.plus(at(12.0, 0.0))]))

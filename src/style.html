@@ -33,6 +33,9 @@
   .earth { fill: #b99b76 }
   .mast { stroke: #22303c; stroke-width: 1.2 }
   .mast.tall { stroke: currentColor; fill: #fff; stroke-width: 1.6 }
+  .jib { stroke: #22303c; stroke-width: 1.2 }
+  .jib.tall { stroke: currentColor; stroke-width: 1.6 }
+  .guide { stroke: #22303c; stroke-width: .8; stroke-dasharray: 1 3 }
   .tint0 { color: #cfd4d9 } .tint1 { color: #e3cdb5 } .tint2 { color: #a9d1ee }
   .tint3 { color: #9fdcd8 } .tint4 { color: #c9c3f0 } .tint5 { color: #f4b9cb }
   .tint6 { color: #e6bdea } .tint7 { color: #f8c291 } .tint8 { color: #f3a99b }

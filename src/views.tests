@@ -9,10 +9,11 @@ import ./model { Roof }
 import ./printout { Entry, Panel, Ruler, between, blur, number }
 import ./reading
 import ./report
-import ./samples { marlow }
+import ./samples { level_field, marlow, usual_surfaces }
 import ./sheet
 
-data View { panel: Panel, along: Ruler, up: Ruler, written: Form, obstacle: Obstacle }
+// `line` is the obstacle's line in the report.
+data View { panel: Panel, along: Ruler, up: Ruler, written: Form, obstacle: Obstacle, line: Text }
 
 fn check_views(source: Str, seed: u32 = 0) {
   var rng = random.new(seed)
@@ -29,12 +30,14 @@ fn check_views(source: Str, seed: u32 = 0) {
       up: Ruler.through(panel.left_ticks()),
       written,
       obstacle: written.obstacles[index],
+      line: lines[index],
     }
 
     expect view.heading() == lines[index]
     view.check_axes()
     view.check_obstacle()
     view.check_limit()
+    view.check_jib()
     view.check_air(whole.legend(), edit rng)
     view.check_names(whole.legend())
     view.check_dashes()
@@ -47,11 +50,11 @@ fn check_views(source: Str, seed: u32 = 0) {
 
 // The words above the view, put together as the report has them.
 fn View.heading(self) -> Text {
-  [badge, name, outcome, reason] = ["number", "name", "outcome", "note"].map(style => {
+  [badge, name, outcome] = ["number", "name", "outcome"].map(style => {
     @panel.only("text.{style}").words
-  }) else panic("four")
+  }) else panic("three")
 
-  "{badge}. {name}: {outcome}. {reason}"
+  "{badge}. {name}: {outcome}. {@panel.all("text.note").map(note => note.words).join(" ")}"
 }
 
 fn View.caption(self) -> Text {
@@ -81,8 +84,22 @@ fn View.runway(self) -> Segment {
   centre_line(@written.runways.first_where(runway => runway.name == name) else panic("no runway"))
 }
 
+// The direction and the distance from the mast that the caption gives, if the view follows a jib.
+fn View.cut(self) -> (Point, F64)? {
+  words = (try @panel.all("text.axis").first_where(mark => mark.words.contains("bearing"))).words
+  distance = between(words, "The limit is set ", " {@unit()} from the mast, ") else panic("{words}")
+  bearing = number(between(words, "on a bearing of ", " degrees.") else panic("{words}"))
+  expect 0.0 <= bearing < 360.0
+  (Point { x: bearing.to_radians().sin(), y: bearing.to_radians().cos() }, number(distance))
+}
+
+fn View.unit(self) -> Str {
+  if @written.unit == :feet { "ft" } else { "m" }
+}
+
 // The place on the ground that an x on the paper stands for.
 fn View.ground_at(self, x: F64) -> Point {
+  if @cut() is some((way, _)) { return @place().plus(way.times(@along.to_value(x))) }
   runway = @runway()
   start = runway.nearest(@place())
   is_on_runway = start.distance(@place()) <= 0.000_001
@@ -95,9 +112,11 @@ fn View.ground_at(self, x: F64) -> Point {
   start.plus(way.unit().times(@along.to_value(x)))
 }
 
-// The tower stands at its distance from the nearest runway, and reaches from its ground to its top.
+// The tower stands at its distance from the nearest runway, unless distances are from the mast. It
+// reaches from its ground to its top.
 fn View.check_obstacle(self) {
-  distance = @runway().distance(@place())
+  expect @caption().contains(" from the mast, ") == (@cut() is not none)
+  distance = if @cut() is none { @runway().distance(@place()) } else { 0.0 }
   expect @written.runways.all(runway => centre_line(runway).distance(@place()) >= distance - 1e-6)
 
   tower = @panel.all("path.mast")[0].box()
@@ -112,17 +131,80 @@ fn View.check_obstacle(self) {
   expect plot.low.y < tower.low.y and tower.high.y < plot.high.y
 }
 
+// The surface that would govern the mast alone, and the height that it would allow.
+fn View.mast_limit(self) -> (Text, Int)? {
+  roof = try model.roof_over(@written, @obstacle)
+  (roof.name, model.allowed(@obstacle, roof))
+}
+
+// The model has no limit for a whole swing, so a crane's is the one in the report.
+fn View.limit(self) -> (Text, Int)? {
+  if @obstacle.jib is none { return @mast_limit() }
+  allowed = try between(@line, " allows ", " ")
+  (try between(@line, ", and ", " allows "), try allowed.to_int())
+}
+
+// If the jib matters, it's drawn to scale, and the caption's place is one in the swing at which the
+// model gives that limit.
+fn View.check_jib(self) {
+  expect (@cut() is not none) == (@limit() != @mast_limit())
+  (some((way, distance)), some(jib), some((name, allowed))) = (
+    @cut(),
+    @obstacle.jib,
+    @limit(),
+  ) else {
+    expect @panel.all("path.jib").is_empty()
+    return
+  }
+
+  boom = @panel.only("path.jib").box()
+  tower = @panel.all("path.mast")[0].box()
+  expect boom.low.x.is_near(tower.centre().x, blur) and boom.low.y == tower.low.y
+  expect boom.high.x.is_near(@along.to_pixel(float(jib.reach)), blur)
+  expect boom.size().x >= 56.0 and boom.high.x < @panel.only("rect.frame").box().high.x
+  expect @panel.only("path.jib").matches("tall") == @line.contains(": too tall")
+
+  // The caption's figures are rounded to thousandths, and the place is often on an edge.
+  mark = @panel.only("path.guide").lines[0][1]
+  expect mark.x.is_near(@along.to_pixel(distance), blur + 0.000_5 * @along.scale)
+  bar = @panel.only("path.rule").box()
+  expect bar.low.x < mark.x < bar.high.x and bar.low.y == mark.y
+
+  place = @place().plus(way.times(distance))
+  play = 0.001 + distance * 0.000_01
+  expect model.is_in_swing(@obstacle, jib, place.x, place.y, play)
+  expect @is_near_limit(name, allowed, place, play)
+
+  // However narrow the surface is there, its air is coloured down to just above the bar.
+  expect @panel.all("path.step").any(edge => {
+    edge.box().low.x <= mark.x <= edge.box().high.x
+      and edge.distance(mark) <= -@up.scale + 2.0 * blur
+  })
+}
+
+// Whether the model has this surface near a place, at an elevation that allows this height.
+fn View.is_near_limit(self, name: Str, allowed: Int, place: Point, play: F64) -> Bool {
+  surface = @written.surfaces.first_where(each_one => each_one.name() == name) else return false
+  least = float(@obstacle.ground) + F64(allowed)
+  List.filled_by(72, step => F64(step * 5).to_radians()).any(angle => {
+    [0.0, play, 4.0 * play].any(aside => {
+      near = place.plus(Point { x: angle.cos(), y: angle.sin() }.times(aside))
+      model.elevation(@written, surface, near.x, near.y) is some(elevation)
+        and least - play <= elevation < least + 1.0 + play
+    })
+  })
+}
+
 // A bar marks the allowed height, and all of the tower that's above it is red.
 fn View.check_limit(self) {
   red = @panel.all("path.mast.tall")
   stated = @panel.all("text.key").map(key => key.words).filter(words => words.ends_with(" allowed"))
-  roof = model.roof_over(@written, @obstacle) else {
+  (_, allowed) = @limit() else {
     expect red.is_empty() and stated.is_empty() and @panel.all("path.rule").is_empty()
     return
   }
 
-  allowed = model.allowed(@obstacle, roof)
-  expect stated == ["{allowed} {if @written.unit == :feet { "ft" } else { "m" }} allowed"]
+  expect stated == ["{allowed} {@unit()} allowed"]
   bar = @panel.only("path.rule").place().y
   expect bar.is_near(@up.to_pixel(float(@obstacle.ground) + F64(allowed)), blur)
 
@@ -227,7 +309,7 @@ fn View.check_verdict_colour(self, whole: Panel) {
     else => "Outside all surfaces"
   }
 
-  for mark in [outcome, @panel.only("rect.badge")] + @panel.all("path.mast.tall") {
+  for mark in [outcome, @panel.only("rect.badge")] + @panel.all("path.tall") {
     expect whole.colour(mark) == whole.colour(whole.symbol(meaning))
   }
 }
@@ -280,4 +362,54 @@ test "a view that squeezes heights says by how much" {
 
 test "side views read true whether they're wide or narrow" {
   check_views(pad_with_crane(each(5, 15, 60, 400, 3000), each(2, 30, 150, 900)))
+}
+
+test "any crane's side view reads true" (seed: u32) {
+  set_time_limit(120s)
+  var rng = random.new(seed)
+  check_views(samples.with_cranes(edit rng, 3), seed)
+}
+
+fn crane_at(x: Int, y: Int, jib: Str) -> Text {
+  level_field(usual_surfaces, """
+    \{"name": "Crane", "x": {x}, "y": {y}, "ground": 100, "height": 30, "jib": \{{jib}}}
+    """)
+}
+
+fn limit_caption(source: Str) -> Text? {
+  check_views(source)
+  field = reading.read_airfield(source) catch e { panic("{e.message}") }
+  between(sheet.draw(field, field.findings(), 1000), "The limit is set ", "<")
+}
+
+test "a view follows the jib to where the limit is set, however long or short the jib" {
+  (x, y, jib, distance, bearing) = each(
+    (1000, 300, `"reach": 60`, "60", "180"),
+    (1000, -300, `"reach": 60`, "60", "0"),
+    (1000, 300, `"reach": 0.001`, "0.001", "180"),
+    (1000, 300, `"reach": 1000000`, "200", "180"),
+    (1000, 300, `"reach": 60, "from": 240.125, "to": 90`, "60", "240.125"),
+    (1000, 6050, `"reach": 50`, "50", "180"),
+  )
+
+  expect limit_caption(crane_at(x, y, jib))
+    == "{distance} m from the mast, on a bearing of {bearing} degrees."
+}
+
+test "a view follows a jib that only changes which surface governs" {
+  // The sides reach the shelf's 145 at 325 from the centre line, and come first in the file.
+  expect limit_caption(crane_at(1000, 385, `"reach": 60`))
+    == "60 m from the mast, on a bearing of 180 degrees."
+}
+
+test "a jib that changes neither the surface nor the allowed height leaves the view as it was" {
+  (x, y, jib) = each(
+    (1000, 300, `"reach": 0`),
+    (1000, 300, `"reach": 60, "from": 270, "to": 90`),
+    (1000, 304, `"reach": 4`),
+    (1000, 2000, `"reach": 60`),
+    (1000, 7000, `"reach": 60`),
+  )
+
+  expect limit_caption(crane_at(x, y, jib)) is none
 }
