@@ -51,19 +51,7 @@ fn axes(slice: Section, finding: Finding) -> Axes {
 pub fn draw(field: Airfield, index: Size, finding: Finding) -> List<Html> {
   slice = section.of(field, finding)
   view = axes(slice, finding)
-  style = svg.verdict_style(finding.verdict)
-  badge_width = lettering.badge_size("{index + 1}").x
-  var drawn = lettering.badge(style, at(badge_width / 2.0, 14.0), "{index + 1}")
-  drawn.push(fitted("name", at(badge_width + 6.0, 19.0), finding.obstacle.name, 1.2))
-  drawn.push(svg.text("{style} outcome", at(0.0, 40.0), report.outcome(field, finding)))
-  reason = report.reason(field, finding)
-  if report.remedy(field, finding) is some(remedy) {
-    drawn.push(fitted("note", at(0.0, 53.0), reason, 1.0))
-    drawn.push(fitted("note", at(0.0, 66.0), remedy, 1.0))
-  } else {
-    drawn.push(fitted("note", at(0.0, 57.0), reason, 1.0))
-  }
-
+  var drawn = heading(field, index, finding)
   drawn.push(svg.rectangle("land", plot))
   drawn.append(view.surfaces(field, slice))
   drawn.append(view.rulers(field, slice))
@@ -71,9 +59,36 @@ pub fn draw(field: Airfield, index: Size, finding: Finding) -> List<Html> {
   drawn
 }
 
+// The obstacle's line from the report.
+fn heading(field: Airfield, index: Size, finding: Finding) -> List<Html> {
+  style = svg.verdict_style(finding.verdict)
+  badge_width = lettering.badge_size("{index + 1}").x
+  var drawn = lettering.badge(style, at(badge_width / 2.0, 14.0), "{index + 1}")
+  name = finding.obstacle.name
+  drawn.push(fitted("name", at(badge_width + 6.0, 19.0), name, width_of(name, 1.2, finding)))
+  drawn.push(svg.text("{style} outcome", at(0.0, 40.0), report.outcome(field, finding)))
+  reason = report.reason(field, finding)
+  notes: List<(F64, Text)> = match report.remedy(field, finding) {
+    some(remedy) => [(53.0, reason), (66.0, remedy)]
+    none => [(57.0, reason)]
+  }
+
+  for (y, words) in notes {
+    drawn.push(fitted("note", at(0.0, y), words, width_of(words, 1.0, finding)))
+  }
+
+  drawn
+}
+
+// A jib's words often fill the view, which leaves no room for a guess that's too small.
+fn width_of(words: Str, font_scale: F64, finding: Finding) -> F64 {
+  if finding.obstacle.jib is none { return labels.size_of(words).x * font_scale * 0.9 }
+  labels.greatest_width(words) * font_scale
+}
+
 // Text that's too long for the view is squeezed, so that it doesn't run into the next.
-fn fitted(style: Str, place: Point, words: Str, font_scale: F64) -> Html {
-  squeeze = min((plot.high.x - place.x) / (labels.size_of(words).x * font_scale * 0.9), 1.0)
+fn fitted(style: Str, place: Point, words: Str, width: F64) -> Html {
+  squeeze = min((plot.high.x - place.x) / width, 1.0)
   line = svg.text(style, at(0.0, 0.0), words)
   "<g transform='translate({svg.pixels(place.x)} {svg.pixels(place.y)}) scale({squeeze.to_fixed(3)} 1)'>{line}</g>\n"
 }

@@ -413,3 +413,21 @@ test "a jib that changes neither the surface nor the allowed height leaves the v
 
   expect limit_caption(crane_at(x, y, jib)) is none
 }
+
+// The widths are Arial's, in thousandths of the font's size, and a Chinese character is square.
+test "a crane's words are squeezed into its view, even if they're all wide letters" {
+  (letter, plain_width, bold_width) =
+    each(("W", 944, 944), ("m", 833, 889), ("O", 778, 778), ("b", 556, 611), ("起", 1000, 1000))
+  name = letter.repeat(200)
+  source = crane_at(1000, 300, `"reach": 60`).replace("Crane", name).replace("Sides", name)
+  field = reading.read_airfield(source)
+  drawing = sheet.draw(field, field.findings(), 1000)
+  [for_name, for_reason, for_remedy] = drawing.split_text(" scale(")
+      .list()[1..]
+      .map(rest => { number(rest.cut(' ').0) })
+    else panic("the name, the reason and the remedy can each be squeezed")
+
+  expect for_name * 14.0 * F64(200 * bold_width) / 1000.0 <= 530.0
+  expect for_reason * 12.0 * F64(200 * plain_width) / 1000.0 <= 530.0
+  expect for_remedy == 1.0
+}
