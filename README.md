@@ -1,17 +1,17 @@
 # heightmap
 
-Says how tall a crane or mast near an airfield may be. It combines the protected surfaces around the runways, lets the lowest govern at every place, and reports on each obstacle. It also saves one SVG sheet with a scaled contour map, a close-up of the runways and a side view of each obstacle.
+Says how tall a crane or mast near an airfield may be. It combines the protected surfaces around the runways, lets the lowest govern at every place, and reports on each obstacle. It also saves one SVG sheet with a scaled contour map, a close-up of the runways and a side view of each obstacle. A crane with a jib is judged by its whole swing, and told what jib would fit.
 
 Build it with `stet build`, and then:
 
     $ tmp/main examples/marlow.json --out tmp/marlow.svg
     1. Depot tower crane: too tall by 11 m. It stands 38 m, and Approach 26 allows 27 m.
-    2. Hangar mobile crane: clear. It stands 24 m, and Transitional 08/26 allows 28 m.
+    2. Hangar mobile crane: too tall by 1 m. It stands 24 m with a jib of 40 m, and Transitional 08/26 allows 23 m. A jib of up to 34 m would fit.
     3. Hospital crane: clear. It stands 57 m, and Inner horizontal allows 57 m.
     4. Ridge radio mast: too tall by 15.5 m. It stands 60.5 m, and Conical allows 45 m.
     5. Harbour crane: clear. It stands 85 m, and Approach 08 allows 182 m.
     6. Wind farm mast: outside all the supplied surfaces. It stands 120 m.
-    6 obstacles: 3 clear, 2 too tall, 1 outside
+    6 obstacles: 2 clear, 3 too tall, 1 outside
 
 Without `--out`, it only prints the report. `--interval 20` sets the spacing of the contours. It exits with 0 whatever the verdicts are, with 2 for a mistake in the command or the file, and with 3 if output can't be written.
 
@@ -22,6 +22,7 @@ It's JSON, and [examples/marlow.json](examples/marlow.json) is a whole one. No a
 - `name` is the airfield's name, and `unit` is `metres` or `feet`.
 - `runways` each have a `name` and two `ends`. An end has a `name`, `x` (east), `y` (north) and `elevation`.
 - `obstacles` each have a `name`, `x`, `y`, the elevation of their `ground` and their `height` above it.
+- A crane may also have a jib, such as `"jib": {"reach": 60, "from": 270, "to": 90}`. `reach` is its length from the mast. It turns clockwise from one bearing to the other, in degrees from north, so 270 to 90 is the northern half. With neither, or with 0 to 360, it turns all the way round. The crane counts as its full height wherever the jib can pass, and the surface that's lowest anywhere in that swing governs.
 - `surfaces` each have a `name` and a `kind`. Fields in brackets may be left out.
 
 | Kind | Fields | Shape |

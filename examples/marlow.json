@@ -34,7 +34,8 @@
   ],
   "obstacles": [
     {"name": "Depot tower crane", "x": 433500, "y": 5620700, "ground": 102.5, "height": 38},
-    {"name": "Hangar mobile crane", "x": 430500, "y": 5619750, "ground": 97, "height": 24},
+    {"name": "Hangar mobile crane", "x": 430500, "y": 5619750, "ground": 97, "height": 24,
+     "jib": {"reach": 40}},
     {"name": "Hospital crane", "x": 429200, "y": 5622600, "ground": 88, "height": 57},
     {"name": "Ridge radio mast", "x": 433400, "y": 5615200, "ground": 151.2, "height": 60.5},
     {"name": "Harbour crane", "x": 421500, "y": 5618000, "ground": 64, "height": 85},

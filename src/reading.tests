@@ -17,7 +17,7 @@ fn limits(field: Airfield) -> List<Text> {
 test "the example's obstacles get the limits that were worked out by hand" {
   expect limits(read_airfield(marlow)) == [
     "Approach 26: 27",         // 104 + 2% of 1311.4, less 102.5. It ties with the take-off ramp.
-    "Transitional 08/26: 28",  // 97.62 + a seventh of 197.9, less 97
+    "Transitional 08/26: 23",  // 97.62 + a seventh of 157.9 at the jib's tip, less 97
     "Inner horizontal: 57",    // 145, less 88
     "Conical: 45",             // 145 + 5% of 1028.9, less 151.2
     "Approach 08: 182",        // 96 + 60 + 90, less 64

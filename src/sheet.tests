@@ -27,7 +27,7 @@ test "the heading gives the airfield's name, its unit and the tally" {
   expect sheet.marks[1..4].map(mark => mark.words) == [
     "Marlow Regional Airport: height limits",
     "Contours give the elevation, in {unit}, that nothing may rise above. Take off the ground's elevation to get the allowed height.",
-    "6 obstacles: 3 clear, 2 too tall, 1 outside.",
+    "6 obstacles: 2 clear, 3 too tall, 1 outside.",
   ]
 }
 

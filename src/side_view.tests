@@ -21,7 +21,7 @@ test "only an obstacle that's too tall has a red part, and one that's outside ha
   field = reading.read_airfield(marlow)
   for index, finding in field.findings() {
     drawn: Html = "{draw(field, index, finding)}"
-    expect drawn.text().contains("mast tall") == [0, 3].has(index)
+    expect drawn.text().contains("mast tall") == [0, 1, 3].has(index)
     expect drawn.text().contains(" m allowed") == (index != 5)
   }
 }
