@@ -91,3 +91,33 @@ for number, (obstacle, line, (x, y)) in enumerate(zip(field["obstacles"], lines,
     named = re.findall(r", and (.*) allows", line)
     nudges = [(0, 0), (0.01, 0.01), (0.01, -0.01), (-0.01, 0.01), (-0.01, -0.01)]
     assert any(surfaces_at(areas, x + dx, y + dy) == named for dx, dy in nudges), line
+
+
+def verdicts(obstacles, *options):
+    with open("cranes.json", "w") as file:
+        json.dump({**field, "obstacles": obstacles}, file)
+    return subprocess.run([os.environ["PROGRAM"], "cranes.json", *options], check=True, timeout=60,
+                          stdout=subprocess.PIPE, encoding="utf-8").stdout.splitlines()[:-1]
+
+
+# The same airfield, with a jib of any size on every obstacle.
+cranes = []
+for obstacle in field["obstacles"]:
+    jib = {"reach": rng.choice([0.001, 60, 800, 5000, 1000000])}
+    if rng.random() < 0.5:
+        jib["from"], jib["to"] = rng.sample(range(360), 2)
+    cranes.append({**obstacle, "height": 30, "jib": jib})
+
+lines = verdicts(cranes, "--out", "cranes.svg")
+sheet = ElementTree.parse("cranes.svg").getroot()
+overview = next(group for group in sheet if with_class(group, "circle", "dot"))
+swings = with_class(overview, "circle", "swing") + with_class(overview, "path", "swing")
+assert len(lines) == len(swings) == len(with_class(sheet, "text", "name")) == 500
+
+# Each stated reach fits, and one more unit doesn't.
+stated = [(crane, int(found[1] or 0)) for crane, line in zip(cranes, lines)
+          if (found := re.search(r"(?:up to (\d+) m|Only the mast) would fit\.$", line))]
+assert len(stated) > 50, len(stated)
+for extra in (0, 1):
+    changed = [{**crane, "jib": {**crane["jib"], "reach": reach + extra}} for crane, reach in stated]
+    assert [": too tall" in line for line in verdicts(changed)] == [extra == 1] * len(stated)
