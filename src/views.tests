@@ -12,15 +12,26 @@ import ./report
 import ./samples { level_field, marlow, usual_surfaces }
 import ./sheet
 
-// `line` is the obstacle's line in the report.
-data View { panel: Panel, along: Ruler, up: Ruler, written: Form, obstacle: Obstacle, line: Text }
+data View {
+  panel: Panel,
+  along: Ruler,
+  up: Ruler,
+  written: Form,
+  obstacle: Obstacle,
+  line: Text,  // in the report
+
+  // The caption gives this too. But a view can run right along an edge, or touch only a corner, and
+  // the caption's rounded figures would miss those.
+  limiting_place: Point?,
+}
 
 fn check_views(source: Str, seed: u32 = 0) {
   var rng = random.new(seed)
   field = reading.read_airfield(source) catch e { panic("{e.message}") }
   written = json.decode<Form>(source) catch e { panic("{e}") }
-  lines = report.report(field, field.findings()).lines().map(line => copy line)
-  whole = printout.read(sheet.draw(field, field.findings(), 1000))
+  findings = field.findings()
+  lines = report.report(field, findings).lines().map(line => copy line)
+  whole = printout.read(sheet.draw(field, findings, 1000))
   panels = whole.around_each("rect.earth")
   expect panels.size == written.obstacles.size
   for index, panel in panels {
@@ -31,6 +42,7 @@ fn check_views(source: Str, seed: u32 = 0) {
       written,
       obstacle: written.obstacles[index],
       line: lines[index],
+      limiting_place: field.limiting_place(findings[index]).map(place => place.plus(field.origin)),
     }
 
     expect view.heading() == lines[index]
@@ -99,7 +111,10 @@ fn View.unit(self) -> Str {
 
 // The place on the ground that an x on the paper stands for.
 fn View.ground_at(self, x: F64) -> Point {
-  if @cut() is some((way, _)) { return @place().plus(way.times(@along.to_value(x))) }
+  if @limiting_place is some(place) {
+    return @place().plus(place.minus(@place()).unit().times(@along.to_value(x)))
+  }
+
   runway = @runway()
   start = runway.nearest(@place())
   is_on_runway = start.distance(@place()) <= 0.000_001
@@ -170,28 +185,18 @@ fn View.check_jib(self) {
   bar = @panel.only("path.rule").box()
   expect bar.low.x < mark.x < bar.high.x and bar.low.y == mark.y
 
-  place = @place().plus(way.times(distance))
-  play = 0.001 + distance * 0.000_01
-  expect model.is_in_swing(@obstacle, jib, place.x, place.y, play)
-  expect @is_near_limit(name, allowed, place, play)
+  place = @limiting_place else panic("the view follows the jib")
+  expect place.minus(@place()).unit().distance(way).to_degrees() <= 0.000_501
+  expect place.distance(@place()).is_near(distance, 0.000_501)
+  expect model.is_in_swing(@obstacle, jib, place.x, place.y, 0.000_002)
+  expect model.roof(@written, place.x, place.y) is some(roof)
+    and roof.name == name
+    and model.allowed(@obstacle, roof) == allowed
 
   // However narrow the surface is there, its air is coloured down to just above the bar.
   expect @panel.all("path.step").any(edge => {
     edge.box().low.x <= mark.x <= edge.box().high.x
       and edge.distance(mark) <= -@up.scale + 2.0 * blur
-  })
-}
-
-// Whether the model has this surface near a place, at an elevation that allows this height.
-fn View.is_near_limit(self, name: Str, allowed: Int, place: Point, play: F64) -> Bool {
-  surface = @written.surfaces.first_where(each_one => each_one.name() == name) else return false
-  least = float(@obstacle.ground) + F64(allowed)
-  List.filled_by(72, step => F64(step * 5).to_radians()).any(angle => {
-    [0.0, play, 4.0 * play].any(aside => {
-      near = place.plus(Point { x: angle.cos(), y: angle.sin() }.times(aside))
-      model.elevation(@written, surface, near.x, near.y) is some(elevation)
-        and least - play <= elevation < least + 1.0 + play
-    })
   })
 }
 
@@ -276,8 +281,15 @@ fn View.height_of(self, surface: form.Surface, x: F64) -> F64? {
 }
 
 // A corner can be at a surface's very edge, or on a sliver, so this comes at it from each side, by
-// long and short steps.
+// long and short steps. Where a jib's limit is set, the view may touch just one point of a surface.
 fn View.is_on(self, surface: form.Surface, corner: Point) -> Bool {
+  if @limiting_place is some(place)
+      and corner.x.is_near(@along.to_pixel(place.distance(@place())), blur)
+      and model.elevation(@written, surface, place.x, place.y) is some(elevation)
+      and corner.y.is_near(@up.to_pixel(elevation), blur) {
+    return true
+  }
+
   [-blur, blur, -blur / 10.0, blur / 10.0].any(step => {
     [near, far] = [step, 2.0 * step].filter_map(aside => @height_of(surface, corner.x + aside))
       else return false
@@ -364,10 +376,18 @@ test "side views read true whether they're wide or narrow" {
   check_views(pad_with_crane(each(5, 15, 60, 400, 3000), each(2, 30, 150, 900)))
 }
 
-test "any crane's side view reads true" (seed: u32) {
-  set_time_limit(120s)
+fn check_random_cranes(seed: u32) {
   var rng = random.new(seed)
   check_views(samples.with_cranes(edit rng, 3), seed)
+}
+
+test "any crane's side view reads true" (seed: u32) {
+  set_time_limit(120s)
+  check_random_cranes(seed)
+}
+
+test "a view that runs right along a ramp's edge, or touches only its corner, reads true" {
+  check_random_cranes(each(3_313_845_980, 2_622_056_904))
 }
 
 fn crane_at(x: Int, y: Int, jib: Str) -> Text {
