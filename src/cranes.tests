@@ -139,3 +139,20 @@ test "the stated excess and the stated reach each make a crane fit, and no longe
     }
   }
 }
+
+// A fuzzer found this. The ramp's sides begin at a sharp corner, which one arm misses by a hair.
+test "a swing that nearly meets a steep, sharp corner is allowed no less than a wider one" {
+  jib = each(`"reach": 30, "from": 0.001, "to": 270`, `"reach": 30`)
+  field = reading.read_airfield("""
+    \{"name": "Sharp", "unit": "metres", "runways": [
+      \{"name": "R", "ends": [\{"name": "A", "x": 368, "y": -2212, "elevation": 100},
+        \{"name": "B", "x": 0, "y": 1000000, "elevation": 100}]}],
+     "surfaces": [
+      \{"kind": "ramp", "name": "Ramp", "end": "A", "width": 0.001, "splay": "1000%",
+        "sections": [\{"length": 0.001, "slope": "1000%"}]},
+      \{"kind": "sides", "name": "Sides", "of": ["Ramp"], "slope": "1 in 7", "width": 1000}],
+     "obstacles": [
+      \{"name": "Crane", "x": 368, "y": -2212, "ground": 0, "height": 30, "jib": \{{jib}}}]}
+    """)
+  expect field.findings()[0].verdict.limit()?.allowed == 100
+}

@@ -132,11 +132,16 @@ const graze: F64 = 0.000_000_001
 // moves the place onto the edge, and to the very point that touches.
 fn Swing.settled(self, place: Point, facet: Facet) -> Point {
   var moved = place
-  for bound in facet.bounds {
-    if bound.at(@mast) + @reach <= graze {
-      moved = bound.nearest(@mast)
-    } else if bound.at(moved) < 0.0 {
-      moved = bound.nearest(moved)
+  for index, bound in facet.bounds {
+    only_touches = bound.at(@mast) + @reach <= graze
+    if not only_touches and bound.at(moved) >= 0.0 { continue }
+    moved = bound.nearest(if only_touches { @mast } else { moved })
+
+    // At a sharp corner that takes it back over the other edge, so it slides to the corner.
+    slide = bound.gradient.turned_left().times(0.001)
+    for other in facet.bounds[..index] {
+      if other.at(moved) >= 0.0 { continue }
+      moved = other.crossing(Segment { from: moved.minus(slide), to: moved.plus(slide) }) else moved
     }
   }
 
