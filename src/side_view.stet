@@ -213,7 +213,9 @@ fn Axes.obstacle(self, slice: Section, finding: Finding, unit: Str) -> List<Html
     tip = at(top.x + reach * @scale().x, top.y)
     style = if finding.verdict is :too_tall(_, _) { "jib tall" } else { "jib" }
     drawn.push(svg.path(style, [top, tip, top.plus(at(0.0, 6.0))]))
-    drawn.push(svg.path("guide", [at(foot.x, allowed.y), allowed, at(allowed.x, plot.high.y)]))
+
+    // This goes beneath the rest, so that it doesn't strike through the ground's label.
+    drawn.insert(0, svg.path("guide", [at(foot.x, allowed.y), allowed, at(allowed.x, plot.high.y)]))
   }
 
   drawn.push(svg.path("rule", [allowed.minus(at(10.0, 0.0)), allowed.plus(at(12.0, 0.0))]))
