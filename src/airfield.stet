@@ -110,6 +110,15 @@ pub fn Airfield.verdict(self, obstacle: Obstacle) -> Verdict {
   verdicts.judge(@levels_over(obstacle), obstacle.ground, obstacle.height)
 }
 
+// A builder who takes the stated excess off, and changes nothing else, is then told that it's
+// clear.
+pub proof fn lowering_clears(field: Airfield, obstacle: Obstacle, height: Length) {
+  claim if field.verdict(obstacle) is :too_tall(_, excess)
+      and height.units == obstacle.height.units - excess.units {
+    field.verdict(Obstacle { ..obstacle, height }) is :clear(_)
+  }
+}
+
 // The same crane with a jib of another length, or with none if that's 0.
 pub fn Obstacle.with_reach(self, whole_units: Int) -> Obstacle {
   claim identical(result, Obstacle { ..self, jib: result.jib })
