@@ -2,6 +2,7 @@
 
 ## Open questions
 - **Does a jib "lower the limit" if the allowed height stays the same?** Taken as no. If the same surface governs and allows the same whole number as over the mast, the crane keeps the side view from the runway.
+- **What should a crane be told when the ground itself is too high?** The ticket says that lowering it by the excess makes it fit, but there the excess is more than its height. The excess is worked out as before, and a shorter jib is offered if one would fit.
 
 ## Rules that must always hold
 1. Where surfaces overlap, the lowest one governs, and it's the one that's named.
@@ -19,7 +20,7 @@
 - A crane that's too tall only because of its jib is told the greatest whole reach that would fit, with the same height and bearings.
 - A jib has both bearings or neither. Two that point the same way are refused, except 0 to 360.
 - An obstacle is never refused for being far away. It's outside.
-- A place on a surface's edge, or within a millionth of a unit of it, is under that surface.
+- A place on a surface's edge, or within a millionth of a unit of it, is under that surface. So a swing that comes that close touches it, and gets the elevation on the edge itself. Such a near miss could still cost a unit that a longer jib or a wider swing gets back, against rule 7. That errs on the safe side, and no such case is known.
 - Where the ground is already above a surface, the allowed height is negative, and the excess includes that.
 - Names must differ in more than case or outer spaces, among runways, runway ends, surfaces and obstacles each. A reference has to spell the name exactly.
 - An unknown field is refused, and so is a `top` that isn't above the lowest point of what it rises from.
@@ -30,5 +31,5 @@
 - A swing is outlined to scale in its verdict's colour, beneath the contours, labels and dots. The overview grows to hold the whole swing of each crane that a surface governs, or whose mast is near the surfaces. Any other swing is cut off at the map's edge.
 - An obstacle that's outside and far beyond all the surfaces is left off the map, but has its line and its side view. On a crowded map, a label with no room is left out, even a level area's elevation, and colours repeat after twelve surfaces. Obstacles that are too tall get their numbers first, and their dots are drawn on top.
 - The close-up is left out if its scale wouldn't be at least one and a half times the overview's.
-- A side view runs from the nearest point of a runway's centre line through the obstacle. If a jib lowers the limit or changes the governing surface, it runs instead from the mast through a place that sets the limit, and shows the jib turned that way.
+- A side view runs from the nearest point of a runway's centre line through the obstacle. If a jib lowers the limit or changes the governing surface, it runs instead from the mast through a place that sets the limit, and shows the jib turned that way, a third of the plot wide. Its caption gives that place to three decimal places.
 - A side view stretches or squeezes heights and says by how much, and shows the ground only at the obstacle. It samples the surfaces where the limit is set and at about every pixel, so elsewhere it can miss a narrower stretch, or draw one a pixel wide.

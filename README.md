@@ -37,19 +37,22 @@ It's JSON, and [examples/marlow.json](examples/marlow.json) is a whole one. No a
 
 ## What's proved, and what's tested
 
-Which surfaces are over a place, and at what elevation, is only tested. A mistake there would give a wrong verdict, whatever else is proved.
+Which surfaces are over a place, and at what elevation, is only tested. So is finding where each is lowest in a jib's swing. A mistake there would give a wrong verdict, whatever else is proved.
 
 Proved, given those elevations over an obstacle:
 
 - The lowest surface governs, and the first in the file wins a tie. An obstacle is outside exactly when no surface is over it.
 - The allowed height is the greatest whole number that fits under every surface.
 - An obstacle is clear if it's no taller than that. Otherwise the excess is exactly the difference. Neither a clear obstacle nor one that's cut by its excess pokes through any surface.
+- An obstacle that's lowered by its excess is then called clear. Where the ground itself is too high, no height is low enough.
+- A jib never allows more height than its mast alone.
+- A reach is stated exactly when a crane is too tall and its mast alone isn't. The crane fits with that reach, and one more unit is either too long or at least the jib's own length. That no longer jib would fit is only tested.
 
 Proved, from the decoded file to the printed report:
 
-- Each obstacle keeps its name, ground, height, place and position in the list. Its place is measured from the same origin as the runways' ends.
+- Each obstacle keeps its name, ground, height, jib, place and position in the list. Its place is measured from the same origin as the runways' ends.
 - Each surface keeps its name and its position in the list, and goes with its own entry. No two surfaces share a name, and nor do two obstacles.
-- Each obstacle gets one verdict, from the surfaces at its place, and one line, in order. The line says "clear" or "outside" only for that verdict, and otherwise gives the excess. It names the surface that governs, with the allowed height.
+- Each obstacle gets one verdict, from the surfaces at its place or those found over its swing, and one line, in order. The line says "clear" or "outside" only for that verdict, and otherwise gives the excess. It names the surface that governs, with the allowed height, and ends with any reach that would fit.
 - A run that succeeds prints those lines and the summary. The map is drawn from the same reading of the file and the same verdicts, and no report is printed until it's saved.
 - No file is changed but by that save, which follows a check that its path isn't the airfield's file.
 
@@ -64,9 +67,10 @@ These proofs are about calls that return, so they don't rule out a crash. The ra
 Only tested:
 
 - Each surface's shape, and so its elevation over a place, which is worked out in floating point. The tests compare it with a separate plain model on random airfields, and do the same for the whole report. They also try shelves whose centres are in line or almost coincide.
+- That no surface is lower anywhere in a swing than where it was found to be, and that a longer jib or a wider swing never allows more height. On random cranes, the model has to agree at the place that's found, and be no lower at others, which include edges and corners that a swing only just takes in. A script runs 500 jibs, and tries each stated reach.
 - Decoding the JSON, accepting a good file and refusing a mistaken one.
-- How the report writes its numbers and units, the counts in its summary, and the exit codes.
+- How the report writes its numbers and units, how it describes a jib, the counts in its summary, and the exit codes.
 - That a map is saved whole or not at all, whatever crashes or fails.
-- All of the drawing. The tests read the finished SVG back, for the example and for random airfields, and measure it by its own grid, axes and legend against the file and the model. That covers each map's scale, runways, obstacles, colours, letters, borders, contours and labels, and each side view's axes, tower, limit and surfaces. Areas and lines are tried at random spots, to within three units or a pixel, and borders also all round each area. Other tests cover tied cones, small level areas and crowded sites. A script also measures a large airfield's SVG against its report.
+- All of the drawing. The tests read the finished SVG back, for the example and for random airfields, and measure it by its own grid, axes and legend against the file and the model. That covers each map's scale, runways, obstacles, swings, colours, letters, borders, contours and labels, and each side view's axes, tower, jib, caption, limit and surfaces. Areas and lines are tried at random spots, to within three units or a pixel, and borders also all round each area. Other tests cover tied cones, small level areas and crowded sites. A script also measures a large airfield's SVG against its report.
 
 Neither: how the sheet looks in a viewer, such as whether its fonts make two labels touch.
