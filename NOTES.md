@@ -1,17 +1,17 @@
 # Notes
 
 ## Open questions
-- **Does a jib "lower the limit" if the allowed height stays the same?** Taken as no. If the same surface governs and allows the same whole number as over the mast, the crane keeps the side view from the runway.
-- **What should a crane be told when the ground itself is too high?** The ticket says that lowering it by the excess makes it fit, but there the excess is more than its height. The excess is worked out as before, and a shorter jib is offered if one would fit.
+- **Which way is a figure in the other unit rounded?** The ticket only asks for a whole number, and its cases also fit rounding to the nearest. But that would break rules 2 and 3, so an allowed height and a jib are rounded down, and an excess up. So 2 m allowed is 6 ft, while 2 m too tall is 7 ft.
 
 ## Rules that must always hold
 1. Where surfaces overlap, the lowest one governs, and it's the one that's named.
-2. An allowed height is a whole number, rounded down and never up.
-3. Nothing that pokes through any surface, anywhere in its jib's swing, is called clear or outside. Taking the stated amount off an obstacle that's too tall, or shortening its jib to the stated reach, makes it fit.
+2. An allowed height is a whole number, rounded down and never up, in either unit.
+3. Nothing that pokes through any surface, anywhere in its jib's swing, is called clear or outside. Taking the stated amount off an obstacle that's too tall, or shortening its jib to the stated reach, makes it fit, in either unit.
 4. Every obstacle is reported exactly once: clear, too tall by a stated amount, or outside all the surfaces.
 5. The map and the side views show the same limits that the report uses, to scale.
 6. A mistake in the airfield's file is refused with its place, and never guessed at. That file is never overwritten.
 7. A longer jib or a wider swing never allows more height.
+8. `--both-units` only adds the brackets. It changes no verdict, governing surface or figure in the file's own unit.
 
 ## Other rules
 - The map's contours are elevations, on the same datum as the runway ends. An allowed height is measured from the obstacle's own ground.
@@ -21,7 +21,8 @@
 - A jib has both bearings or neither. Two that point the same way are refused, except 0 to 360.
 - An obstacle is never refused for being far away. It's outside.
 - A place on a surface's edge, or within a millionth of a unit of it, is under that surface. So a swing that comes that close touches it, and gets the elevation on the edge itself. Such a near miss could still cost a unit that a longer jib or a wider swing gets back, against rule 7. That errs on the safe side, and no such case is known.
-- Where the ground is already above a surface, the allowed height is negative, and the excess includes that.
+- Where the ground is already above a surface, the allowed height is negative, and the excess includes that. So the excess is more than the obstacle's height, and lowering can't make it fit. A shorter jib is still offered if one would fit.
+- A figure in brackets is converted from the one that's printed before it. A negative allowed height is rounded down too, so -1 ft is -1 m. A jib of up to 3 ft is 0 m. An excess that's rounded up can be more than the obstacle's height.
 - Names must differ in more than case or outer spaces, among runways, runway ends, surfaces and obstacles each. A reference has to spell the name exactly.
 - An unknown field is refused, and so is a `top` that isn't above the lowest point of what it rises from.
 - `"1:50"` is refused as a slope, since some rules write the same slope as `"50:1"`.
@@ -31,5 +32,6 @@
 - A swing is outlined to scale in its verdict's colour, beneath the contours, labels and dots. The overview grows to hold the whole swing of each crane that a surface governs, or whose mast is near the surfaces. Any other swing is cut off at the map's edge.
 - An obstacle that's outside and far beyond all the surfaces is left off the map, but has its line and its side view. On a crowded map, a label with no room is left out, even a level area's elevation, and colours repeat after twelve surfaces. Obstacles that are too tall get their numbers first, and their dots are drawn on top.
 - The close-up is left out if its scale wouldn't be at least one and a half times the overview's.
-- A side view runs from the nearest point of a runway's centre line through the obstacle. If a jib lowers the limit or changes the governing surface, it runs instead from the mast through a place that sets the limit, and shows the jib turned that way, a third of the plot wide. Its caption gives that place to three decimal places.
+- A side view runs from the nearest point of a runway's centre line through the obstacle. If a jib lowers the whole-number allowed height or changes the governing surface, it runs instead from the mast through a place that sets the limit, and shows the jib turned that way, a third of the plot wide. Its caption gives that place to three decimal places.
 - A side view stretches or squeezes heights and says by how much, and shows the ground only at the obstacle. It samples the surfaces where the limit is set and at about every pixel, so elsewhere it can miss a narrower stretch, or draw one a pixel wide.
+- With `--both-units`, the words above every side view and the mark of its allowed height are squeezed if they might not fit in the view.
