@@ -1,6 +1,7 @@
 import cli
 import io
 import system
+import ./figures { Units }
 import ./reading
 import ./report
 import ./sheet
@@ -10,12 +11,19 @@ data Options {
   airfield: cli.File,   // the runways, surfaces and obstacles, as JSON
   out: cli.File?,       // save the map and the side views here, as SVG
   interval: Interval?,  // whole units between contours (default: chosen for each map)
+  both_units: Bool,     // give builders their figures in both metres and feet
 }
 
 type Interval = Int where 1 <= it <= 1_000_000
 
 Options is cli.Cli {
   airfield as "AIRFIELD", out as "-o --out", interval as "--interval"
+}
+
+fn Options.units(self) -> Units {
+  claim (result == :both) == @both_units
+
+  if @both_units { :both } else { :own }
 }
 
 table Problem | exit_code: u8 {
@@ -54,7 +62,7 @@ fn run(options: Options) {
 
   claim if succeeds {
     any reading.read_airfield(_) returned field {
-      io.printed() == report.report(field, field.findings()).bytes
+      io.printed() == report.report(field, field.findings(), options.units()).bytes
     }
   }
 
@@ -91,7 +99,7 @@ fn run(options: Options) {
     }
   }
 
-  io.write_stdout(report.report(field, findings)) catch e {
+  io.write_stdout(report.report(field, findings, options.units())) catch e {
     fail Stop { problem: :output, message: "the report is incomplete: {e}" }
   }
 }

@@ -2,11 +2,24 @@ import json
 import random
 import ./form { Form }
 import ./model
+import ./printout
 import ./reading
 import ./samples
 
+// A figure in the other unit. None of the model's is within a billionth of a whole number unless
+// it's exactly that, so rounding to nine places drops only floating-point error.
+fn converted(written: Form, figure: F64) -> F64 {
+  (if written.unit == :feet { figure * 0.3048 } else { figure / 0.3048 }).round_to(9)
+}
+
+fn bracket(written: Form, units: Units, figure: F64) -> Text {
+  if units == :own { return "" }
+  whole = figure.to_int() else panic("it's finite")
+  if written.unit == :feet { " ({whole} m)" } else { " ({whole} ft)" }
+}
+
 // The report that the plain model gives, straight from the file.
-fn modelled(written: Form) -> Text {
+fn modelled(written: Form, units: Units) -> Text {
   unit = if written.unit == :feet { "ft" } else { "m" }
   var expected = "", clear = 0, too_tall = 0, outside = 0
   for index, obstacle in written.obstacles {
@@ -22,13 +35,15 @@ fn modelled(written: Form) -> Text {
     excess = measures.Amount.units(obstacle.height.units - allowed * 1000)
     if excess > 0 {
       too_tall += 1
-      expected.add("too tall by {plain(excess)} {unit}. ")
+      other = bracket(written, units, converted(written, measures.float(excess)).ceil())
+      expected.add("too tall by {plain(excess)} {unit}{other}. ")
     } else {
       clear += 1
       expected.add("clear. ")
     }
 
     expected.add("{stands}, and {roof.name} allows {allowed} {unit}")
+    expected.add(bracket(written, units, converted(written, F64(allowed)).floor()))
     expected.add(if allowed < 0 { ": the ground itself is too high.\n" } else { ".\n" })
   }
 
@@ -46,5 +61,16 @@ test "the whole report agrees with a plain model of the file" (seed: u32) {
   count = [0, 1, 40, 40][rng.below(4)]
   source = samples.with_obstacles(edit rng, count)
   field = reading.read_airfield(source)
-  expect report(field, field.findings()) == modelled(json.decode<Form>(source))
+  for units in Units.all {
+    expect report(field, field.findings(), units) == modelled(json.decode<Form>(source), units)
+  }
+}
+
+test "both units only add a bracket to each excess, allowed height and jib that fits" (seed: u32) {
+  var rng = random.new(seed)
+  field = reading.read_airfield(samples.with_cranes(edit rng, 20))
+  own = report(field, field.findings(), :own)
+  both = report(field, field.findings(), :both)
+  expect printout.without_conversions(both) == own
+  expect both.count("(") == own.count("too tall by") + own.count("allows") + own.count("up to")
 }

@@ -66,9 +66,9 @@ fn heading(field: Airfield, index: Size, finding: Finding) -> List<Html> {
   var drawn = lettering.badge(style, at(badge_width / 2.0, 14.0), "{index + 1}")
   name = finding.obstacle.name
   drawn.push(fitted("name", at(badge_width + 6.0, 19.0), name, width_of(name, 1.2, finding)))
-  drawn.push(svg.text("{style} outcome", at(0.0, 40.0), report.outcome(field, finding)))
-  reason = report.reason(field, finding)
-  notes: List<(F64, Text)> = match report.remedy(field, finding) {
+  drawn.push(svg.text("{style} outcome", at(0.0, 40.0), report.outcome(field, finding, :own)))
+  reason = report.reason(field, finding, :own)
+  notes: List<(F64, Text)> = match report.remedy(field, finding, :own) {
     some(remedy) => [(53.0, reason), (66.0, remedy)]
     none => [(57.0, reason)]
   }
