@@ -68,7 +68,7 @@ fn run(options: Options) {
 
   claim before io.save(_, drawing, _) {
     any reading.read_airfield(_) returned field {
-      drawing == sheet.draw(field, field.findings(), options.interval).bytes
+      drawing == sheet.draw(field, field.findings(), options.interval, options.units()).bytes
     }
   }
 
@@ -91,7 +91,7 @@ fn run(options: Options) {
   findings = field.findings()
   if options.out is some(out) {
     save(
-      sheet.draw(field, findings, options.interval),
+      sheet.draw(field, findings, options.interval, options.units()),
       out.path(),
       options.airfield.path(),
     ) catch io.Error(e) {

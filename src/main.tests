@@ -357,6 +357,16 @@ test "a builder who acts on a bracket is on the safe side" with scenarios {
     """)
 }
 
+test "--both-units reaches the saved sheet" with scenarios {
+  with_tool(() => {
+    write_file("field.json", level_field(usual_surfaces, quay))
+    expect run_command("field.json --both-units --out map.svg").exit_code == 0
+    drawing = read_file("map.svg") else panic("it wasn't saved")
+    expect drawing.contains(">too tall by 2 m (7 ft)</text>")
+    expect drawing.contains(">30 m (98 ft) allowed</text>")
+  })
+}
+
 test "--both-units takes no other unit in the file" with scenarios {
   with_tool(() => {
     write_file("field.json", level_field(usual_surfaces, quay).replace("metres", "yards"))

@@ -1,6 +1,7 @@
 // Lays the whole drawing out on one page, from top to bottom.
 import markup
 import ./airfield { Airfield, Finding }
+import ./figures { Units }
 import ./frame
 import ./geometry { Window }
 import ./labels
@@ -29,7 +30,7 @@ fn Page.add_map(edit self, map: Plan, field: Airfield, findings: [Finding], deta
   @add(content, map.frame.page().high.y + plan.footer_height)
 }
 
-fn Page.add_side_views(edit self, field: Airfield, findings: [Finding]) {
+fn Page.add_side_views(edit self, field: Airfield, findings: [Finding], units: Units) {
   if findings.is_empty() { return }
   @add_heading("Side views")
   explanation =
@@ -37,7 +38,7 @@ fn Page.add_side_views(edit self, field: Airfield, findings: [Finding]) {
   @add([svg.text("note", at(0.0, 8.0), explanation)], 26.0)
   views = List.filled_by(findings.size, index => {
     corner = at(F64(index % 2) * (side_view.size.x + 30.0), 0.0)
-    svg.group(corner, side_view.draw(field, index, findings[index]))
+    svg.group(corner, side_view.draw(field, index, findings[index], units))
   })
 
   for row in views.chunks(2) { @add(row, side_view.size.y) }
@@ -91,7 +92,7 @@ fn swing_legend(field: Airfield) -> List<(List<Html>, Text)> {
   [([sample], "The swing of a crane's jib, to scale and in its verdict's colour")]
 }
 
-pub fn draw(field: Airfield, findings: [Finding], interval: Int?) -> Text {
+pub fn draw(field: Airfield, findings: [Finding], interval: Int?, units: Units = :own) -> Text {
   var page = Page {}
   page.add(title(field, findings), 76.0)
   whole = plan.survey(field, frame.overview(field), interval)
@@ -106,7 +107,7 @@ pub fn draw(field: Airfield, findings: [Finding], interval: Int?) -> Text {
     page.add_map(plan.survey(field, near, interval), field, findings, none)
   }
 
-  page.add_side_views(field, findings)
+  page.add_side_views(field, findings, units)
   size = at(frame.width + 2.0 * margin, page.height + 30.0)
   width = svg.pixels(size.x)
   height = svg.pixels(size.y)

@@ -1,7 +1,8 @@
 // Draws an obstacle from the side, under the surfaces between it and the nearest runway, or under
 // those along its jib.
 import markup
-import ./airfield { Airfield, Finding }
+import ./airfield { Airfield, Finding, Unit }
+import ./figures { Units }
 import ./geometry { Point, Window }
 import ./labels
 import ./lettering
@@ -48,47 +49,52 @@ fn axes(slice: Section, finding: Finding) -> Axes {
   }
 }
 
-pub fn draw(field: Airfield, index: Size, finding: Finding) -> List<Html> {
+pub fn draw(field: Airfield, index: Size, finding: Finding, units: Units) -> List<Html> {
   slice = section.of(field, finding)
   view = axes(slice, finding)
-  var drawn = heading(field, index, finding)
+  var drawn = heading(field, index, finding, units)
   drawn.push(svg.rectangle("land", plot))
   drawn.append(view.surfaces(field, slice))
   drawn.append(view.rulers(field, slice))
-  drawn.append(view.obstacle(slice, finding, field.unit.symbol))
+  drawn.append(view.obstacle(slice, finding, field.unit, units))
   drawn
 }
 
 // The obstacle's line from the report.
-fn heading(field: Airfield, index: Size, finding: Finding) -> List<Html> {
+fn heading(field: Airfield, index: Size, finding: Finding, units: Units) -> List<Html> {
   style = svg.verdict_style(finding.verdict)
   badge_width = lettering.badge_size("{index + 1}").x
   var drawn = lettering.badge(style, at(badge_width / 2.0, 14.0), "{index + 1}")
   name = finding.obstacle.name
-  drawn.push(fitted("name", at(badge_width + 6.0, 19.0), name, width_of(name, 1.2, finding)))
-  drawn.push(svg.text("{style} outcome", at(0.0, 40.0), report.outcome(field, finding, :own)))
-  reason = report.reason(field, finding, :own)
-  notes: List<(F64, Text)> = match report.remedy(field, finding, :own) {
+  name_width = width_of(name, 1.2, finding, units)
+  drawn.push(fitted("name", at(badge_width + 6.0, 19.0), name, name_width))
+  drawn.push(svg.text("{style} outcome", at(0.0, 40.0), report.outcome(field, finding, units)))
+  reason = report.reason(field, finding, units)
+  notes: List<(F64, Text)> = match report.remedy(field, finding, units) {
     some(remedy) => [(53.0, reason), (66.0, remedy)]
     none => [(57.0, reason)]
   }
 
   for (y, words) in notes {
-    drawn.push(fitted("note", at(0.0, y), words, width_of(words, 1.0, finding)))
+    drawn.push(fitted("note", at(0.0, y), words, width_of(words, 1.0, finding, units)))
   }
 
   drawn
 }
 
-// A jib's words often fill the view, which leaves no room for a guess that's too small.
-fn width_of(words: Str, font_scale: F64, finding: Finding) -> F64 {
-  if finding.obstacle.jib is none { return labels.size_of(words).x * font_scale * 0.9 }
+// With a jib or both units, the words often fill the view, which leaves no room for a guess that's
+// too small.
+fn width_of(words: Str, font_scale: F64, finding: Finding, units: Units) -> F64 {
+  if finding.obstacle.jib is none and units == :own {
+    return labels.size_of(words).x * font_scale * 0.9
+  }
+
   labels.greatest_width(words) * font_scale
 }
 
 // Text that's too long for the view is squeezed, so that it doesn't run into the next.
-fn fitted(style: Str, place: Point, words: Str, width: F64) -> Html {
-  squeeze = min((plot.high.x - place.x) / width, 1.0)
+fn fitted(style: Str, place: Point, words: Str, width: F64, right: F64 = plot.high.x) -> Html {
+  squeeze = min((right - place.x) / width, 1.0)
   line = svg.text(style, at(0.0, 0.0), words)
   "<g transform='translate({svg.pixels(place.x)} {svg.pixels(place.y)}) scale({squeeze.to_fixed(3)} 1)'>{line}</g>\n"
 }
@@ -189,7 +195,7 @@ fn two_figures(number: F64) -> Text {
   number.to_fixed(max(1 - leading, 1))
 }
 
-fn Axes.obstacle(self, slice: Section, finding: Finding, unit: Str) -> List<Html> {
+fn Axes.obstacle(self, slice: Section, finding: Finding, unit: Unit, units: Units) -> List<Html> {
   distance = if slice.start is :mast(_, _) { 0.0 } else { slice.distance }
   ground = float(finding.obstacle.ground)
   foot = @to_page(at(distance, ground))
@@ -219,8 +225,16 @@ fn Axes.obstacle(self, slice: Section, finding: Finding, unit: Str) -> List<Html
   }
 
   drawn.push(svg.path("rule", [allowed.minus(at(10.0, 0.0)), allowed.plus(at(12.0, 0.0))]))
-  drawn.push(svg.text("key", allowed.plus(at(16.0, -4.0)), "{limit.allowed} {unit} allowed"))
+  drawn.push(allowed_mark(allowed.plus(at(16.0, -4.0)), limit.allowed, unit, units))
   drawn
+}
+
+// It may run on into the margin beside the plot, but a long figure in both units could pass that.
+fn allowed_mark(place: Point, allowed: Int, unit: Unit, units: Units) -> Html {
+  words = "{figures.limit(allowed, unit, units)} allowed"
+  width = labels.greatest_width(words)
+  if units == :own or place.x + width <= size.x { return svg.text("key", place, words) }
+  fitted("key", place, words, width, right: size.x)
 }
 
 // A tower's two legs, and the braces between them.

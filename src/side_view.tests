@@ -12,7 +12,7 @@ test "an obstacle and its limit are drawn to the view's scale" {
   expect plot.has(foot) and plot.has(top)
   expect ((foot.y - allowed.y) / (foot.y - top.y)).is_near(27.0 / 38.0, 1e-9)
 
-  drawn = draw(field, 0, finding)
+  drawn = draw(field, 0, finding, :own)
   expect drawn.any(part => part.text() == svg.path("mast", lattice(foot, top)).text())
   expect drawn.any(part => part.text() == svg.path("mast tall", lattice(allowed, top)).text())
 }
@@ -20,7 +20,7 @@ test "an obstacle and its limit are drawn to the view's scale" {
 test "only an obstacle that's too tall has a red part, and one that's outside has no limit" {
   field = reading.read_airfield(marlow)
   for index, finding in field.findings() {
-    drawn: Html = "{draw(field, index, finding)}"
+    drawn: Html = "{draw(field, index, finding, :own)}"
     expect drawn.text().contains("mast tall") == [0, 1, 3].has(index)
     expect drawn.text().contains(" m allowed") == (index != 5)
   }

@@ -2,6 +2,7 @@
 // find there with the file, the report and the plain model.
 import json
 import random { Rng }
+import ./figures { Units }
 import ./form { Form, Obstacle }
 import ./geometry { Point, Segment }
 import ./measures { float, plain }
@@ -11,6 +12,7 @@ import ./reading
 import ./report
 import ./samples { level_field, marlow, usual_surfaces }
 import ./sheet
+import ./side_view
 
 data View {
   panel: Panel,
@@ -19,19 +21,20 @@ data View {
   written: Form,
   obstacle: Obstacle,
   line: Text,  // in the report
+  units: Units,
 
   // The caption gives this too. But a view can run right along an edge, or touch only a corner, and
   // the caption's rounded figures would miss those.
   limiting_place: Point?,
 }
 
-fn check_views(source: Str, seed: u32 = 0) {
+fn check_views(source: Str, seed: u32 = 0, units: Units = :own) {
   var rng = random.new(seed)
   field = reading.read_airfield(source) catch e { panic("{e.message}") }
   written = json.decode<Form>(source) catch e { panic("{e}") }
   findings = field.findings()
-  lines = report.report(field, findings).lines().map(line => copy line)
-  whole = printout.read(sheet.draw(field, findings, 1000))
+  lines = report.report(field, findings, units).lines().map(line => copy line)
+  whole = printout.read(sheet.draw(field, findings, 1000, units))
   panels = whole.around_each("rect.earth")
   expect panels.size == written.obstacles.size
   for index, panel in panels {
@@ -42,6 +45,7 @@ fn check_views(source: Str, seed: u32 = 0) {
       written,
       obstacle: written.obstacles[index],
       line: lines[index],
+      units,
       limiting_place: field.limiting_place(findings[index]).map(place => place.plus(field.origin)),
     }
 
@@ -209,7 +213,9 @@ fn View.check_limit(self) {
     return
   }
 
-  expect stated == ["{allowed} {@unit()} allowed"]
+  other = between(@line, " allows {allowed} {@unit()} (", ")").map(words => " ({words})")
+  expect (other is not none) == (@units == :both)
+  expect stated == ["{allowed} {@unit()}{other else ""} allowed"]
   bar = @panel.only("path.rule").place().y
   expect bar.is_near(@up.to_pixel(float(@obstacle.ground) + F64(allowed)), blur)
 
@@ -336,7 +342,7 @@ fn check_layout(whole: Panel) {
   }
 }
 
-test "the example's side views read true" { check_views(marlow) }
+test "the example's side views read true" { check_views(marlow, units: each(Units.all)) }
 
 fn check_random_airfield(seed: u32) {
   var rng = random.new(seed)
@@ -450,4 +456,60 @@ test "a crane's words are squeezed into its view, even if they're all wide lette
   expect for_name * 14.0 * F64(200 * bold_width) / 1000.0 <= 530.0
   expect for_reason * 12.0 * F64(200 * plain_width) / 1000.0 <= 530.0
   expect for_remedy == 1.0
+}
+
+test "any side view reads true in both units" (seed: u32, has_jibs: Bool) {
+  set_time_limit(120s)
+  var rng = random.new(seed)
+  source = if has_jibs {
+    samples.with_cranes(edit rng, 3)
+  } else {
+    samples.with_obstacles(edit rng, 3)
+  }
+
+  check_views(source, seed, :both)
+}
+
+// How far right of its view's left edge some words end, given their width before any squeeze.
+fn right_end(drawing: Str, words: Str, width: F64) -> F64 {
+  [before, _] =
+    drawing.split_text(">{words}</text>").list() else panic("{words} should appear once")
+  line = before.cut_last('\n').1 else panic("a sheet has many lines")
+  squeeze = number(between(line, "scale(", " ") else "1")
+  start = between(line, "translate(", " ") else between(line, " x='", "'") else panic("{line}")
+  number(start) + squeeze * width
+}
+
+test "in both units, a mast's words are squeezed into its view too" {
+  (letter, plain_width, bold_width) = each(("W", 944, 944), ("b", 556, 611), ("起", 1000, 1000))
+  name = letter.repeat(each(30, 200))
+  field = reading.read_airfield(level_field(usual_surfaces.replace("Sides", name), """
+    \{"name": "{name}!", "x": 1000, "y": 300, "ground": 100, "height": 30}
+    """))
+  drawing = sheet.draw(field, field.findings(), 1000, :both)
+  letters = F64(name.char_count())
+  expect right_end(drawing, "{name}!", 14.0 * (letters * F64(bold_width) + 333.0) / 1000.0) <= 530.0
+
+  // In Arial, the rest of the reason is 17.2 times as wide as the font's size.
+  reason = "It stands 30 m, and {name} allows 40 m (131 ft)."
+  expect right_end(drawing, reason, 12.0 * (letters * F64(plain_width) / 1000.0 + 17.2)) <= 530.0
+}
+
+// The widths are those of bold Arial, in pixels.
+test "the mark in both units stays within its view, however long its figures" {
+  (elevation, ground, words, width) = each(
+    (130, 100, "30 m (98 ft) allowed", 110.7),
+    (100_000, -100_000, "200000 m (656167 ft) allowed", 164.1),
+    (-100_000, 100_000, "-200000 m (-656168 ft) allowed", 172.1),
+  )
+
+  shelf = """
+    \{"kind": "shelf", "name": "Shelf", "runways": ["09/27"], "radius": 4000,
+      "elevation": {elevation}}
+    """
+  field = reading.read_airfield(level_field(shelf, """
+    \{"name": "Mast", "x": 1000, "y": 2000, "ground": {ground}, "height": 30}
+    """))
+  drawing = sheet.draw(field, field.findings(), 1000, :both)
+  expect right_end(drawing, words, width) <= side_view.size.x
 }
