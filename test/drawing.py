@@ -121,3 +121,24 @@ assert len(stated) > 50, len(stated)
 for extra in (0, 1):
     changed = [{**crane, "jib": {**crane["jib"], "reach": reach + extra}} for crane, reach in stated]
     assert [": too tall" in line for line in verdicts(changed)] == [extra == 1] * len(stated)
+
+# Both units add only brackets, and a crane fits if it's lowered or shortened as one of them says.
+both = verdicts(cranes, "--both-units", "--out", "both.svg")
+assert [re.sub(r" \(-?\d+ ft\)", "", line) for line in both] == lines
+marks = [text.text for text in with_class(ElementTree.parse("both.svg").getroot(), "text", "key")
+         if text.text.endswith(" allowed")]
+assert marks == [f"{found} allowed" for found in re.findall(r"allows (.*? ft\))", "\n".join(both))]
+
+lowered, shortened = [], []
+for crane, line in zip(cranes, both):
+    # The file takes three places, so these round to the side that's less likely to fit.
+    if found := re.search(r"too tall by \S+ m \((\d+) ft\)", line):
+        height = crane["height"] * 1000 - int(found[1]) * 3048 // 10
+        if height >= 0:
+            lowered.append({**crane, "height": height / 1000})
+    if found := re.search(r"up to \d+ m \((\d+) ft\)", line):
+        reach = math.ceil(int(found[1]) * 3048 / 10)
+        shortened.append({**crane, "jib": {**crane["jib"], "reach": reach / 1000}})
+for changed in (lowered, shortened):
+    assert len(changed) > 10, len(changed)
+    assert not any(": too tall" in line for line in verdicts(changed))
