@@ -15,6 +15,15 @@ Build it with `stet build`, and then:
 
 Without `--out`, it only prints the report. `--interval 20` sets the spacing of the contours. It exits with 0 whatever the verdicts are, with 2 for a mistake in the command or the file, and with 3 if output can't be written.
 
+`--both-units` follows each excess, allowed height and jib that would fit with the other unit: feet for a file in metres, and metres for one in feet. It does so in the report and in the side views. The maps, axes and captions stay in the file's unit.
+
+    $ tmp/main examples/marlow.json --both-units
+    1. Depot tower crane: too tall by 11 m (37 ft). It stands 38 m, and Approach 26 allows 27 m (88 ft).
+    2. Hangar mobile crane: too tall by 1 m (4 ft). It stands 24 m with a jib of 40 m, and Transitional 08/26 allows 23 m (75 ft). A jib of up to 34 m (111 ft) would fit.
+    …
+
+A foot is exactly 0.3048 m. Each bracket is a whole number on the safe side: an excess is rounded up, and an allowed height or a jib is rounded down. So it can differ by one from a calculator's nearest.
+
 ## The airfield's file
 
 It's JSON, and [examples/marlow.json](examples/marlow.json) is a whole one. No aviation rules are built in, so you supply every dimension.
@@ -47,12 +56,14 @@ Proved, given those elevations over an obstacle:
 - An obstacle that's lowered by its excess is then called clear. Where the ground itself is too high, no height is low enough.
 - A jib never allows more height than its mast alone.
 - A reach is stated exactly when a crane is too tall and its mast alone isn't. The crane fits with that reach, and one more unit is either too long or at least the jib's own length. That no longer jib would fit is only tested.
+- An obstacle that's lowered by the excess in brackets, or built to the allowed height in brackets, is then called clear. A reach in brackets is no longer than the stated one. That such a shorter jib fits too is only tested.
 
 Proved, from the decoded file to the printed report:
 
 - Each obstacle keeps its name, ground, height, jib, place and position in the list. Its place is measured from the same origin as the runways' ends.
 - Each surface keeps its name and its position in the list, and goes with its own entry. No two surfaces share a name, and nor do two obstacles.
 - Each obstacle gets one verdict, from the surfaces at its place or those found over its swing, and one line, in order. The line says "clear" or "outside" only for that verdict, and otherwise gives the excess. It names the surface that governs, with the allowed height, and ends with any reach that would fit.
+- Those three figures have the other unit in brackets exactly when `--both-units` is given, and the verdicts don't depend on it. An excess in brackets is the least whole number that covers it. An allowed height or a reach is the greatest that stays within it.
 - A run that succeeds prints those lines and the summary. The map is drawn from the same reading of the file and the same verdicts, and no report is printed until it's saved.
 - No file is changed but by that save, which follows a check that its path isn't the airfield's file.
 
@@ -67,9 +78,10 @@ These proofs are about calls that return, so they don't rule out a crash. The ra
 Only tested:
 
 - Each surface's shape, and so its elevation over a place, which is worked out in floating point. The tests compare it with a separate plain model on random airfields, and do the same for the whole report. They also try shelves whose centres are in line or almost coincide.
-- That no surface is lower anywhere in a swing than where it was found to be, and that a longer jib or a wider swing never allows more height. On random cranes, the model has to agree at the place that's found, and be no lower at others, which include edges and corners that a swing only just takes in. A script runs 500 jibs, and tries each stated reach.
+- That no surface is lower anywhere in a swing than where it was found to be, and that a longer jib or a wider swing never allows more height. On random cranes, the model has to agree at the place that's found, and be no lower at others, which include edges and corners that a swing only just takes in. A script runs 500 jibs, and tries each stated reach, in both units.
 - Decoding the JSON, accepting a good file and refusing a mistaken one.
 - How the report writes its numbers and units, how it describes a jib, the counts in its summary, and the exit codes.
+- That `--both-units` changes no other words in the report or on the sheet, and that a side view's words and mark then stay within its width, by Arial's letters.
 - That a map is saved whole or not at all, whatever crashes or fails.
 - All of the drawing. The tests read the finished SVG back, for the example and for random airfields, and measure it by its own grid, axes and legend against the file and the model. That covers each map's scale, runways, obstacles, swings, colours, letters, borders, contours and labels, and each side view's axes, tower, jib, caption, limit and surfaces. Areas and lines are tried at random spots, to within three units or a pixel, and borders also all round each area. Other tests cover tied cones, small level areas and crowded sites. A script also measures a large airfield's SVG against its report.
 
