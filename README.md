@@ -46,34 +46,35 @@ It's JSON, and [examples/marlow.json](examples/marlow.json) is a whole one. No a
 
 ## What's proved, and what's tested
 
-Which surfaces are over a place, and at what elevation, is only tested. So is finding where each is lowest in a jib's swing. A mistake there would give a wrong verdict, whatever else is proved.
+A verdict takes two steps. The first finds which surfaces are over the obstacle, and how low each one comes. That step is only tested, including that it covers a jib's whole swing. A mistake there would give a wrong verdict, whatever else is proved. The second step compares the obstacle with the surfaces that were found.
 
-Proved, given those elevations over an obstacle:
+Proved, if the first step is right:
 
 - The lowest surface governs, and the first in the file wins a tie. An obstacle is outside exactly when no surface is over it.
 - The allowed height is the greatest whole number that fits under every surface.
 - An obstacle is clear if it's no taller than that. Otherwise the excess is exactly the difference. Neither a clear obstacle nor one that's cut by its excess pokes through any surface.
 - An obstacle that's lowered by its excess is then called clear. Where the ground itself is too high, no height is low enough.
 - A jib never allows more height than its mast alone.
-- A reach is stated exactly when a crane is too tall and its mast alone isn't. The crane fits with that reach, and one more unit is either too long or at least the jib's own length. That no longer jib would fit is only tested.
-- An obstacle that's lowered by the excess in brackets, or built to the allowed height in brackets, is then called clear. A reach in brackets is no longer than the stated one. That such a shorter jib fits too is only tested.
+- An obstacle that's lowered by the excess in brackets, or built to the allowed height in brackets, is then called clear.
+
+If only its jib makes a crane too tall, it's told the longest whole reach that would fit. That's partly proved. A search checks the crane with different reaches, and is proved to end on one that passes, where one more unit either fails or is no shorter than the crane's own jib. The check itself is only tested. So is the rule that every longer jib fails and every shorter one fits, including the one in brackets.
 
 Proved, from the decoded file to the printed report:
 
 - Each obstacle keeps its name, ground, height, jib, place and position in the list. Its place is measured from the same origin as the runways' ends.
-- Each surface keeps its name and its position in the list, and goes with its own entry. No two surfaces share a name, and nor do two obstacles.
-- Each obstacle gets one verdict, from the surfaces at its place or those found over its swing, and one line, in order. The line says "clear" or "outside" only for that verdict, and otherwise gives the excess. It names the surface that governs, with the allowed height, and ends with any reach that would fit.
-- Those three figures have the other unit in brackets exactly when `--both-units` is given, and the verdicts don't depend on it. An excess in brackets is the least whole number that covers it. An allowed height or a reach is the greatest that stays within it.
+- Each surface keeps its name and its position in the list, and is shaped from its own entry in the file. No two surfaces share a name, and nor do two obstacles.
+- Each obstacle gets one verdict and one line, in order. The line says "clear" or "outside" only for that verdict, and otherwise gives the excess. It names the surface that governs, with the allowed height, and ends with any reach that would fit.
+- The excess, the allowed height and that reach have the other unit in brackets exactly when `--both-units` is given. Each is converted exactly, and then an excess is rounded up, and the other two down. The option changes no verdict.
 - A run that succeeds prints those lines and the summary. The map is drawn from the same reading of the file and the same verdicts, and no report is printed until it's saved.
-- No file is changed but by that save, which follows a check that its path isn't the airfield's file.
+- The map is the only file that's written, and only after a check that it isn't the airfield's file.
 
 Proved, of steps along the way:
 
-- Where the flat pieces of one surface overlap, the lowest counts.
-- An elevation within 30 million units of the datum moves by at most 0.51 millionths of a unit as it's taken to a whole number of millionths.
+- Where parts of one surface overlap at a place, as the sides of a strip and of a ramp can, the lowest counts.
+- A surface's elevation is rounded to millionths of a unit before it's used. That moves it by at most 0.51 millionths, if it's within 30 million units of the datum.
 - The number for a level area's label is its elevation rounded down. Finding the area and labelling it are only tested.
 
-These proofs are about calls that return, so they don't rule out a crash. The ranges of the file's numbers, and the other rules on each entry, are checked as it's read.
+These proofs don't rule out a crash. The ranges of the file's numbers, and the other rules on each entry, are checked as it's read.
 
 Only tested:
 
