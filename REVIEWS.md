@@ -1,5 +1,51 @@
 # Reviews
 
+## 2027-01-07, second review, at e2744ef
+
+Two small bugs. Neither changes an allowed height or an excess, or whether an obstacle is clear.
+
+### Bugs
+
+1. **An exact tie can go to the second surface in the file.** Run this, with `--out` to see the sheet:
+
+       {"name": "Tie", "unit": "metres",
+        "runways": [{"name": "09/27", "ends": [
+          {"name": "09", "x": 0, "y": 0, "elevation": 100},
+          {"name": "27", "x": 1800, "y": 0, "elevation": 104}]}],
+        "surfaces": [
+          {"kind": "ramp", "name": "Approach", "end": "27", "offset": 60, "width": 150,
+           "sections": [{"length": 3000, "slope": "3.33%"}]},
+          {"kind": "ramp", "name": "Inner approach", "end": "27", "offset": 60, "width": 120,
+           "sections": [{"length": 900, "slope": "3.33%"}]}],
+        "obstacles": [{"name": "Crane", "x": 2200.435, "y": 10, "ground": 100, "height": 30}]}
+
+   - **Right answer:** "Approach allows 15 m". The ramps start together and have one slope, so both are at 104 + 0.0333 × 340.435 = 115.3364855 over the crane. README.md and NOTES.md say that the first in the file wins a tie.
+   - **What it did:** "Inner approach allows 15 m". Its own sheet disagrees: the map has Approach there, and the legend says "Inner approach (governs no area)".
+   - **How often:** 18 of the 5,000 values of `x` from 2200 to 2204.999. It's right at 2200.434 and 2200.436, and at all 5,000 with each of nine other slopes.
+
+2. **Where the ground is too high, a side view's mark can hide the ground's elevation.** In examples/marlow.json, give the Hospital crane a `ground` of 157, and save the sheet.
+
+   - **Right answer:** view 3 shows both "ground at 157" and "-12 m allowed". The ground is why the crane is refused, and that label is the only place where its elevation is written.
+   - **What it did:** it prints the mark over the label, and 157 can't be read in Chromium. It isn't a matter of fonts. The two start at the same `x`, with baselines 3 pixels apart, or under 1 pixel with a `ground` of 160.
+   - **How often:** they overlapped in 53 of 2,400 random side views. It happens with and without `--both-units`.
+
+### For the owner to decide
+
+Each starts from examples/marlow.json, and each run exits with 0 and no warning.
+
+1. **A name that's repeated in `of` is accepted, and can hide a missing side.** In Transitional 08/26, write "Approach 08" a second time in place of "Approach 26". A 40 m crane at `x` 432400, `y` 5620650, `ground` 104 goes from "too tall by 33 m" to "clear". Should a repeat be refused?
+2. **`--out` replaces an airfield's file, unless it's the one that the program opened.** With two copies, `tmp/main a.json --out b.json` turns b.json into a sheet. `cat a.json | tmp/main /dev/stdin --out a.json` does that to a.json. Should it refuse to replace a file that isn't an SVG?
+3. **Two runways are enough for neighbours to share a colour.** Add the other three take-off ramps, and then a shelf around 08/26 with `radius` 15000 and `elevation` 250. The shelf has the same blue as Approach 08 beside it, which is lower. Their border and letters are drawn. Should neighbours always differ?
+
+### What was tried
+
+- **The same airfield, written another way:** 3,000 random airfields of 40 obstacles, most with jibs. Each was moved to eight-digit coordinates, turned a quarter, mirrored, given its runways and ends in reverse, and given its ramps in split sections. No verdict, surface or figure changed. A full turn always allowed the lesser of what a sector and the rest of its circle did.
+- **The last ticket's promise:** on 300 of those, the report and the sheet without `--both-units` match the build at fa88885 exactly.
+- **The sheet in a viewer:** Chromium measured every label on 60 sheets. None ran off the side, and only those of bug 2 overlapped by over 6 pixels. A three-runway airfield in feet was read by eye.
+- **Large inputs together:** `--interval 1` with 500 jibs at the rim of a 1,000-point shelf took 1.2 s, and with eight runways 0.2 s.
+- **The command:** pipes, `-`, `/dev/stdin` and `/dev/stdout`, its own report as input, odd and repeated options, a byte-order mark, CRLF, UTF-16, and `null` for fields.
+- **Saving:** 25 rounds of eight runs saving to one file at once, with a kill sent to one. The file was always one whole sheet, and nothing was left beside it.
+
 ## 2027-01-07, at f8af2aa
 
 No bug found.
