@@ -1,7 +1,7 @@
 import server/scenarios {
   CommandResult, check_all_or_nothing, read_file, run_command, start_command, write_file,
 }
-import ./samples { level_field, marlow, usual_surfaces }
+import ./samples { level_field, marlow, rising_field, usual_surfaces }
 
 fn with_tool(scene: fn()) {
   scenarios.run(main, autostart: false, files: [("marlow.json", marlow)], scene)
@@ -378,5 +378,45 @@ test "--both-units takes no other unit in the file" with scenarios {
 test "the help lists --both-units" with scenarios {
   with_tool(() => {
     expect run_command("--help").stdout.contains("  --both-units ")
+  })
+}
+
+fn refused(message: Str) -> CommandResult {
+  CommandResult { exit_code: 2, stderr: "heightmap: {message}\n" }
+}
+
+test "sides that list a ramp twice get no report" with scenarios {
+  surfaces = """
+    \{"kind": "strip", "name": "Strip", "runway": "09/27", "width": 280, "beyond_ends": 60},
+    \{"kind": "ramp", "name": "Westerly", "end": "09", "offset": 60, "width": 280,
+      "sections": [\{"length": 3000, "slope": "2%"}]},
+    \{"kind": "ramp", "name": "Easterly", "end": "27", "offset": 60, "width": 280,
+      "sections": [\{"length": 3000, "slope": "2%"}]},
+    \{"kind": "sides", "name": "Sides", "of": ["Westerly", "Strip", "Westerly"],
+      "slope": "1 in 7", "top": 145},
+    {shelf_at(145)}
+    """
+  crane = `{"name": "Crane", "x": 2060, "y": 175, "ground": 104, "height": 40}`
+  with_tool(() => {
+    write_file("field.json", rising_field(surfaces, crane))
+    expect run_command("field.json")
+      == refused(`field.json: surface "Sides": "of" lists "Westerly" more than once`)
+  })
+}
+
+test "a shelf that lists a runway twice is named, even if its cone comes first" with scenarios {
+  surfaces = """
+    \{"kind": "cone", "name": "Cone", "around": "Shelf", "slope": "5%", "top": 245},
+    \{"kind": "shelf", "name": "Shelf", "runways": ["09/27", "09/27"], "radius": 4000,
+      "elevation": 145}
+    """
+  with_tool(() => {
+    write_file("field.json", rising_field(surfaces, ""))
+    expect run_command("field.json")
+      == refused(`field.json: surface "Shelf": "runways" lists "09/27" more than once`)
+
+    write_file("field.json", marlow.replace(`["08/26", "14/32"]`, `["14/32", "14/32"]`))
+    expect run_command("field.json")
+      == refused(`field.json: surface "Inner horizontal": "runways" lists "14/32" more than once`)
   })
 }

@@ -93,6 +93,18 @@ test "a name that's used twice is refused" {
   expect refusal(`"name": "14/32"`, `"name": "08/26"`) == `more than one runway is named "08/26"`
 }
 
+test "different surfaces may list the same name, and a shelf's points may repeat" {
+  expect refusal(`["Strip 14/32", `, `["Strip 14/32", "Approach 08", `) == "accepted"
+  expect refusal(
+    `"top": 245}`,
+    """
+      "top": 245},
+      \{"kind": "shelf", "name": "Outer", "runways": ["08/26"], "radius": 9000, "elevation": 250,
+        "points": [\{"x": 430000, "y": 5620000}, \{"x": 430000, "y": 5620000}]}
+      """,
+  ) == "accepted"
+}
+
 test "a top that's given as a height above the base is refused" {
   expect refusal(`"top": 145`, `"top": 45`)
     == `surface "Transitional 08/26": its top must be an elevation above "Strip 08/26"`

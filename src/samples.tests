@@ -120,6 +120,12 @@ pub fn level_field(surfaces: Str, obstacles: Str) -> Text {
     """
 }
 
+// The same, with a runway that's 1,800 long and rises by 4.
+pub fn rising_field(surfaces: Str, obstacles: Str) -> Text {
+  level_field(surfaces, obstacles)
+    .replace(`"x": 2000, "y": 0, "elevation": 100`, `"x": 1800, "y": 0, "elevation": 104`)
+}
+
 pub const usual_surfaces = """
   \{"kind": "strip", "name": "Strip", "runway": "09/27", "width": 200, "beyond_ends": 60},
   \{"kind": "ramp", "name": "Approach", "end": "27", "offset": 60, "width": 200, "splay": "10%",
