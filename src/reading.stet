@@ -27,6 +27,20 @@ spec fn is_at(found: Point, written: Form, x: Coordinate, y: Coordinate) -> Bool
     and identical(found.y, F64(y.units - runway.ends[0].y.units) / 1000.0)
 }
 
+spec fn all_differ(names: [form.Name]) -> Bool {
+  every later in 0..names.size {
+    every earlier in 0..later { names[earlier] != names[later] }
+  }
+}
+
+spec fn lists_each_once(surface: form.Surface) -> Bool {
+  match surface {
+    :sides(sides) => all_differ(sides.of)
+    :shelf(shelf) => all_differ(shelf.runways)
+    :strip(_) | :ramp(_) | :cone(_) => true
+  }
+}
+
 fn build(written: Form) -> Airfield {
   claim if succeeds {
     result.unit == written.unit
@@ -76,6 +90,11 @@ fn build(written: Form) -> Airfield {
     every later, obstacle in result.obstacles {
       every earlier in 0..later { result.obstacles[earlier].name != obstacle.name }
     }
+  }
+
+  // No surface lists a name twice, which could stand in for one that it was meant to cover.
+  claim if succeeds {
+    every listed in written.surfaces { lists_each_once(listed) }
   }
 
   refuse_repeats("runway", written.runways.map(runway => runway.name))
