@@ -42,6 +42,8 @@ It's JSON, and [examples/marlow.json](examples/marlow.json) is a whole one. No a
 | `shelf` | `runways` or `points`, `radius`, `elevation`, (`beyond_ends`) | Level, over all that's within `radius` of the shape that a band would make around the runways' ends and the points (each an `x` and a `y`). `beyond_ends` first moves the ends outward. |
 | `cone` | `around`, `slope`, and `top` or `width` | Rises outward from the edge of the shelf that `around` names. |
 
+A name that's repeated within one `of` or one `runways` is refused, since it may stand where another was meant. Different surfaces may list the same name, and a shelf's `points` may repeat.
+
 `top`, `ground` and every `elevation` are above one datum, such as sea level. With both `top` and `width`, a surface ends at whichever comes first. Write a slope as `"2%"` or `"1 in 50"`, from level to 1000%. Numbers may have three decimal places. Coordinates go up to 100,000,000 either way, elevations to 100,000 and lengths to 1,000,000.
 
 ## What's proved, and what's tested
@@ -62,7 +64,7 @@ If only its jib makes a crane too tall, it's told the longest whole reach that w
 Proved, from the decoded file to the printed report:
 
 - Each obstacle keeps its name, ground, height, jib, place and position in the list. Its place is measured from the same origin as the runways' ends.
-- Each surface keeps its name and its position in the list, and is shaped from its own entry in the file. No two surfaces share a name, and nor do two obstacles.
+- Each surface keeps its name and its position in the list, and is shaped from its own entry in the file. No two surfaces share a name, and nor do two obstacles. No surface lists a name twice.
 - Each obstacle gets one verdict and one line, in order. The line says "clear" or "outside" only for that verdict, and otherwise gives the excess. It names the surface that governs, with the allowed height, and ends with any reach that would fit.
 - The excess, the allowed height and that reach have the other unit in brackets exactly when `--both-units` is given. Each is converted exactly, and then an excess is rounded up, and the other two down. The option changes no verdict.
 - A run that succeeds prints those lines and the summary. The map is drawn from the same reading of the file and the same verdicts, and no report is printed until it's saved.

@@ -147,6 +147,18 @@ fn refuse_repeats(kind: Str, names: [Text]) {
   }
 }
 
+// A reference spells its name exactly, so one that differs at all is no repeat.
+fn refuse_repeats_in(list: Str, references: [form.Name]) {
+  claim succeeds == all_differ(references)
+
+  var seen = Set<Text>()
+  for name in references {
+    if not seen.add(name) {
+      fail Mistake { message: "\"{list}\" lists \"{name}\" more than once" }
+    }
+  }
+}
+
 // The origin is taken off before the numbers become floats, so that it's taken off exactly.
 fn place(written: Form, x: Coordinate, y: Coordinate) -> Point {
   origin = written.runways[0].ends[0]
@@ -196,8 +208,12 @@ fn shape_of(written: Form, surface: form.Surface) -> Shape {
   match surface {
     :strip(strip) => :flat(strip_of(written, strip).facets())
     :ramp(ramp) => :flat(ramp_of(written, ramp).facets())
-    :shelf(shelf) => :round(shelf_of(written, shelf))
+    :shelf(shelf) => {
+      refuse_repeats_in("runways", shelf.runways)
+      :round(shelf_of(written, shelf))
+    }
     :sides(sides) => {
+      refuse_repeats_in("of", sides.of)
       var facets = List<geometry.Facet>()
       for name in sides.of {
         lane = named_lane(written, name)
