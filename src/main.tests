@@ -1,10 +1,15 @@
+import file_details
 import server/scenarios {
-  CommandResult, check_all_or_nothing, read_file, run_command, start_command, write_file,
+  CommandResult, check_all_or_nothing, main_host, read_file, run_command, start_command, write_file,
 }
 import ./samples { level_field, marlow, rising_field, usual_surfaces }
 
 fn with_tool(scene: fn()) {
   scenarios.run(main, autostart: false, files: [("marlow.json", marlow)], scene)
+}
+
+fn refused(message: Str) -> CommandResult {
+  CommandResult { exit_code: 2, stderr: "heightmap: {message}\n" }
 }
 
 const marlow_report = """
@@ -68,6 +73,60 @@ test "the map never replaces the airfield's file" with scenarios {
     expect run_command("marlow.json --out ./marlow.json")
       == CommandResult { exit_code: 2, stderr: "heightmap: --out names the airfield's own file\n" }
     expect read_file("marlow.json") == marlow
+  })
+}
+
+fn not_a_sheet(file: Str) -> CommandResult {
+  refused("--out won't replace \"{file}\", which is neither empty nor a sheet")
+}
+
+test "the map never replaces another airfield's file" with scenarios {
+  mast = `{"name": "Mast", "x": 900, "y": -2000, "ground": 110, "height": 40}`
+  with_tool(() => {
+    write_file("b.json", rising_field(shelf_at(145), mast))
+    expect run_command("marlow.json --out b.json") == not_a_sheet("b.json")
+    expect run_command("b.json").stdout.lines() == [
+      "1. Mast: too tall by 5 m. It stands 40 m, and Shelf allows 35 m.",
+      "1 obstacle: 0 clear, 1 too tall, 0 outside",
+    ]
+  })
+}
+
+test "the map never replaces a file that can't be read" with scenarios {
+  contents = each(marlow, "", "<svg/>")
+  with_tool(() => {
+    write_file("locked", contents)
+    main_host().edit_disk(disk => {
+      with Fs, Disk, FileInfo, FileControl = edit disk { file_details.chmod("locked", 0o200) }
+    })
+
+    expect run_command("marlow.json --out locked")
+      == refused(`--out won't replace a file that can't be read: "locked": permission denied`)
+    expect read_file("locked") == contents
+  })
+}
+
+test "a file is replaced only if it's empty or begins as a sheet does" with scenarios {
+  (contents, is_replaced) = each(
+    ("", true),
+    ("<svg", true),
+    (`<svg xmlns="http://www.w3.org/2000/svg" width="1260" height="900"></svg>`, true),
+    ("<sv", false),
+    ("\n", false),
+    (" <svg/>", false),
+    ("<SVG/>", false),
+    (`<?xml version="1.0"?><svg/>`, false),
+  )
+
+  with_tool(() => {
+    write_file("map.svg", contents)
+    result = run_command("marlow.json --out map.svg")
+    if is_replaced {
+      expect result == CommandResult { stdout: marlow_report }
+      expect read_file("map.svg") is some(drawing) and drawing.contains("Marlow")
+    } else {
+      expect result == not_a_sheet("map.svg") and read_file("map.svg") == contents
+    }
   })
 }
 
@@ -379,10 +438,6 @@ test "the help lists --both-units" with scenarios {
   with_tool(() => {
     expect run_command("--help").stdout.contains("  --both-units ")
   })
-}
-
-fn refused(message: Str) -> CommandResult {
-  CommandResult { exit_code: 2, stderr: "heightmap: {message}\n" }
 }
 
 test "sides that list a ramp twice get no report" with scenarios {
