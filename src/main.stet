@@ -54,6 +54,20 @@ fn run(options: Options) {
     io.is_same_file(saved, options.airfield.path()) returned false
   }
 
+  // The harm: a file that's already there is only replaced if it held nothing, or a sheet.
+  claim before io.save(saved, _, _) {
+    any io.stat(path) returned found {
+      path == saved
+        and if found is some(existing) and existing.kind == :file {
+          every contents: List<u8> {
+            if io.holds(saved.display(), contents) {
+              contents.is_empty() or contents.starts_with("<svg")
+            }
+          }
+        }
+    }
+  }
+
   // One file is read, and the report and the map both come from it and from its findings.
   claim reading.read_airfield.calls.size <= 1
   claim before reading.read_airfield(given) {
