@@ -9,7 +9,7 @@
 3. Nothing that pokes through any surface, anywhere in its jib's swing, is called clear or outside. Taking the stated amount off an obstacle that's too tall, or shortening its jib to the stated reach, makes it fit, in either unit.
 4. Every obstacle is reported exactly once: clear, too tall by a stated amount, or outside all the surfaces.
 5. The map and the side views show the same limits that the report uses, to scale.
-6. A mistake in the airfield's file is refused with its place, and never guessed at. That file is never overwritten.
+6. A mistake in the airfield's file is refused with its place, and never guessed at. No run overwrites any airfield's file, however the airfield was given.
 7. A longer jib or a wider swing never allows more height.
 8. `--both-units` only adds the brackets. It changes no verdict, governing surface or figure in the file's own unit.
 
@@ -27,6 +27,7 @@
 - An unknown field is refused, and so is a `top` that isn't above the lowest point of what it rises from.
 - `"1:50"` is refused as a slope, since some rules write the same slope as `"50:1"`.
 - If the map can't be saved, no report is printed.
+- `--out` goes by what its path leads to. So a link to a file counts as that file, and so does `/dev/stdout` or `/dev/stdin` if the shell has pointed it at one. The file is looked at just before the save, and isn't locked in between.
 - The map draws curves as straight pieces of up to 2°, just outside the true curve. So where a cone is within a few hundredths of a unit of another surface, their border can be off by a piece's width. Verdicts use the true curve.
 - A level area is outlined, even against its own surface's slopes, and its label gives its elevation rounded down. If the area is too narrow to hold the label, a line leads from the label to it.
 - A swing is outlined to scale in its verdict's colour, beneath the contours, labels and dots. The overview grows to hold the whole swing of each crane that a surface governs, or whose mast is near the surfaces. Any other swing is cut off at the map's edge.

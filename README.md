@@ -15,6 +15,8 @@ Build it with `stet build`, and then:
 
 Without `--out`, it only prints the report. `--interval 20` sets the spacing of the contours. It exits with 0 whatever the verdicts are, with 2 for a mistake in the command or the file, and with 3 if output can't be written.
 
+`--out` replaces a file only if it's empty or begins with `<svg`, as a sheet does. Any other file, or one that can't be read, is left as it is, and the command exits with 2 and prints no report.
+
 `--both-units` follows each excess, allowed height and jib that would fit with the other unit: feet for a file in metres, and metres for one in feet. It does so in the report and in the side views. The maps, axes and captions stay in the file's unit.
 
     $ tmp/main examples/marlow.json --both-units
@@ -68,7 +70,7 @@ Proved, from the decoded file to the printed report:
 - Each obstacle gets one verdict and one line, in order. The line says "clear" or "outside" only for that verdict, and otherwise gives the excess. It names the surface that governs, with the allowed height, and ends with any reach that would fit.
 - The excess, the allowed height and that reach have the other unit in brackets exactly when `--both-units` is given. Each is converted exactly, and then an excess is rounded up, and the other two down. The option changes no verdict.
 - A run that succeeds prints those lines and the summary. The map is drawn from the same reading of the file and the same verdicts, and no report is printed until it's saved.
-- The map is the only file that's written, and only after a check that it isn't the airfield's file.
+- The map is the only file that's written, and only after a check that it isn't the airfield's file. It replaces a file only if that was empty or began with `<svg` when it was looked at.
 
 Proved, of steps along the way:
 
@@ -85,7 +87,7 @@ Only tested:
 - Decoding the JSON, accepting a good file and refusing a mistaken one.
 - How the report writes its numbers and units, how it describes a jib, the counts in its summary, and the exit codes.
 - That `--both-units` changes no other words in the report or on the sheet, and that a side view's words and mark then stay within its width, by Arial's letters.
-- That a map is saved whole or not at all, whatever crashes or fails.
+- That a map is saved whole or not at all, whatever crashes or fails, that an old sheet does get replaced, and what `--out` does with a link, a folder, a pipe or a device.
 - All of the drawing. The tests read the finished SVG back, for the example and for random airfields, and measure it by its own grid, axes and legend against the file and the model. That covers each map's scale, runways, obstacles, swings, colours, letters, borders, contours and labels, and each side view's axes, tower, jib, caption, limit and surfaces. Areas and lines are tried at random spots, to within three units or a pixel, and borders also all round each area. Other tests cover tied cones, small level areas and crowded sites. A script also measures a large airfield's SVG against its report.
 
 Neither: how the sheet looks in a viewer, such as whether its fonts make two labels touch.

@@ -42,10 +42,29 @@ fn save(drawing: Str, out: Path, source: Path) {
   claim before io.save(saved, _, _) { io.is_same_file(saved, source) returned false }
 
   if io.is_same_file(out, source) {
-    fail Stop { problem: :input, message: "--out names the airfield's own file" }
+    fail Stop {
+      problem: :input,
+      message: "--out names the airfield's own file, \"{out.display()}\"",
+    }
   }
 
+  // Only a plain file is looked into, since reading a pipe or a device could wait forever.
+  if io.stat(out) is some(existing) and existing.kind == :file { refuse_unless_replaceable(out) }
   io.save(out, drawing)
+}
+
+fn refuse_unless_replaceable(out: Path) {
+  var start: [u8; 4] = [0; 4]
+  count = io.open(out).read_at(0, edit start) catch e {
+    fail Stop { problem: :input, message: "--out won't replace a file that can't be read: {e}" }
+  }
+
+  if count > 0 and not start[..count].starts_with("<svg") {
+    fail Stop {
+      problem: :input,
+      message: "--out won't replace \"{out.display()}\", which is neither empty nor a sheet",
+    }
+  }
 }
 
 fn run(options: Options) {

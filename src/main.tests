@@ -71,7 +71,7 @@ test "--out saves the map, and the report is still printed" with scenarios {
 test "the map never replaces the airfield's file" with scenarios {
   with_tool(() => {
     expect run_command("marlow.json --out ./marlow.json")
-      == CommandResult { exit_code: 2, stderr: "heightmap: --out names the airfield's own file\n" }
+      == refused(`--out names the airfield's own file, "./marlow.json"`)
     expect read_file("marlow.json") == marlow
   })
 }
@@ -101,7 +101,7 @@ test "the map never replaces a file that can't be read" with scenarios {
     })
 
     expect run_command("marlow.json --out locked")
-      == refused(`--out won't replace a file that can't be read: "locked": permission denied`)
+      == refused(`--out won't replace a file that can't be read: "locked": access is denied`)
     expect read_file("locked") == contents
   })
 }
@@ -135,7 +135,7 @@ test "a map is saved whole or not at all" with scenarios {
   with_tool(() => {
     (surfaces, _) = marlow.cut_text(`{"kind": "strip", "name": "Strip 14/32"`)
     write_file("small.json", surfaces.trim_end().trim_suffix(",") + "]}")
-    write_file("map.svg", "the old map")
+    write_file("map.svg", "<svg>the old map</svg>")
     check_all_or_nothing("small.json --out map.svg")
   })
 }
