@@ -475,3 +475,30 @@ test "a shelf that lists a runway twice is named, even if its cone comes first" 
       == refused(`field.json: surface "Inner horizontal": "runways" lists "14/32" more than once`)
   })
 }
+
+// Both approaches are at 115.3364855 over the first crane, halfway between two millionths.
+test "the first of two ramps that coincide is named, and one that's a thousandth lower isn't tied"
+    with scenarios {
+  surfaces = """
+    \{"kind": "ramp", "name": "Approach", "end": "27", "offset": 60, "width": 150,
+      "sections": [\{"length": 3000, "slope": "3.33%"}]},
+    \{"kind": "ramp", "name": "Inner approach", "end": "27", "offset": 60, "width": 120,
+      "sections": [\{"length": 900, "slope": "3.33%"}]},
+    \{"kind": "ramp", "name": "Lights", "end": "27", "offset": 60, "width": 10,
+      "sections": [\{"length": 900, "slope": "3.33%"}], "elevation": 103.999}
+    """
+  obstacles = """
+    \{"name": "Crane", "x": 2200.435, "y": 10, "ground": 100, "height": 30},
+    \{"name": "Mast", "x": 2204.515, "y": -20, "ground": 100, "height": 15},
+    \{"name": "Jib crane", "x": 2220.465, "y": 30, "ground": 100, "height": 30,
+      "jib": \{"reach": 20}},
+    \{"name": "Pole", "x": 2200.435, "y": 0, "ground": 100, "height": 12}
+    """
+  check_report(rising_field(surfaces, obstacles), """
+    1. Crane: too tall by 15 m. It stands 30 m, and Approach allows 15 m.
+    2. Mast: clear. It stands 15 m, and Approach allows 15 m.
+    3. Jib crane: too tall by 15 m. It stands 30 m with a jib of 20 m, and Approach allows 15 m.
+    4. Pole: clear. It stands 12 m, and Lights allows 15 m.
+    4 obstacles: 2 clear, 2 too tall, 0 outside
+    """)
+}
