@@ -4,7 +4,7 @@
 - **Which way is a figure in the other unit rounded?** The ticket only asks for a whole number, and its cases also fit rounding to the nearest. But that would break rules 2 and 3, so an allowed height and a jib are rounded down, and an excess up. So 2 m allowed is 6 ft, while 2 m too tall is 7 ft.
 
 ## Rules that must always hold
-1. Where surfaces overlap, the lowest one governs, and it's the one that's named.
+1. Where surfaces overlap, the lowest one governs, and it's the one that's named. Of surfaces that are equally lowest, the first in the file is named, and a tie never allows more height than either alone.
 2. An allowed height is a whole number, rounded down and never up, in either unit.
 3. Nothing that pokes through any surface, anywhere in its jib's swing, is called clear or outside. Taking the stated amount off an obstacle that's too tall, or shortening its jib to the stated reach, makes it fit, in either unit.
 4. Every obstacle is reported exactly once: clear, too tall by a stated amount, or outside all the surfaces.
@@ -29,6 +29,7 @@
 - If the map can't be saved, no report is printed.
 - `--out` goes by what its path leads to. So a link to a file counts as that file, and so does `/dev/stdout` or `/dev/stdin` if the shell has pointed it at one. The file is looked at just before the save, and isn't locked in between.
 - The map draws curves as straight pieces of up to 2°, just outside the true curve. So where a cone is within a few hundredths of a unit of another surface, their border can be off by a piece's width. Verdicts use the true curve.
+- The map takes surfaces to tie within about one millionth of a unit, where the report and the side views allow two.
 - A level area is outlined, even against its own surface's slopes, and its label gives its elevation rounded down. If the area is too narrow to hold the label, a line leads from the label to it.
 - A swing is outlined to scale in its verdict's colour, beneath the contours, labels and dots. The overview grows to hold the whole swing of each crane that a surface governs, or whose mast is near the surfaces. Any other swing is cut off at the map's edge.
 - An obstacle that's outside and far beyond all the surfaces is left off the map, but has its line and its side view. On a crowded map, a label with no room is left out, even a level area's elevation, and colours repeat after twelve surfaces. Obstacles that are too tall get their numbers first, and their dots are drawn on top.

@@ -48,13 +48,15 @@ A name that's repeated within one `of` or one `runways` is refused, since it may
 
 `top`, `ground` and every `elevation` are above one datum, such as sea level. With both `top` and `width`, a surface ends at whichever comes first. Write a slope as `"2%"` or `"1 in 50"`, from level to 1000%. Numbers may have three decimal places. Coordinates go up to 100,000,000 either way, elevations to 100,000 and lengths to 1,000,000.
 
+Where surfaces are equally lowest, the first in the file is named. Elevations are compared to the nearest millionth of a unit, and a difference of one or two millionths can't be told from a tie, so the first is named then too. The allowed height always comes from the lower.
+
 ## What's proved, and what's tested
 
 A verdict takes two steps. The first finds which surfaces are over the obstacle, and how low each one comes. That step is only tested, including that it covers a jib's whole swing. A mistake there would give a wrong verdict, whatever else is proved. The second step compares the obstacle with the surfaces that were found.
 
 Proved, if the first step is right:
 
-- The lowest surface governs, and the first in the file wins a tie. An obstacle is outside exactly when no surface is over it.
+- The lowest surface sets the limit. The one that's named is the first in the file whose rounded elevation is within two millionths of that. An obstacle is outside exactly when no surface is over it.
 - The allowed height is the greatest whole number that fits under every surface.
 - An obstacle is clear if it's no taller than that. Otherwise the excess is exactly the difference. Neither a clear obstacle nor one that's cut by its excess pokes through any surface.
 - An obstacle that's lowered by its excess is then called clear. Where the ground itself is too high, no height is low enough.
@@ -83,6 +85,7 @@ These proofs don't rule out a crash. The ranges of the file's numbers, and the o
 Only tested:
 
 - Each surface's shape, and so its elevation over a place, which is worked out in floating point. The tests compare it with a separate plain model on random airfields, and do the same for the whole report. They also try shelves whose centres are in line or almost coincide.
+- That surfaces which are equal by the file's figures come out close enough to tie. Random ramps and cones that coincide are tried, with and without jibs.
 - That no surface is lower anywhere in a swing than where it was found to be, and that a longer jib or a wider swing never allows more height. On random cranes, the model has to agree at the place that's found, and be no lower at others, which include edges and corners that a swing only just takes in. A script runs 500 jibs, and tries each stated reach, in both units.
 - Decoding the JSON, accepting a good file and refusing a mistaken one.
 - How the report writes its numbers and units, how it describes a jib, the counts in its summary, and the exit codes.

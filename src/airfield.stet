@@ -185,5 +185,10 @@ pub fn Airfield.limiting_place(self, finding: Finding) -> Point? {
   limit = try finding.verdict.limit()
   own = @verdict(finding.obstacle.with_reach(0)).limit()
   if own?.surface == limit.surface and own?.allowed == limit.allowed { return none }
-  @surfaces[limit.surface].lowest_place(swing)
+  place = @surfaces[limit.surface].lowest_place(swing)
+  if place != swing.mast { return place }
+
+  // The surface that's named only ties with another, which the jib finds a hair lower.
+  lowest = @levels_over(finding.obstacle).find(limit.level) else panic("a surface has that level")
+  @surfaces[lowest].lowest_place(swing)
 }

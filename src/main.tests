@@ -476,6 +476,26 @@ test "a shelf that lists a runway twice is named, even if its cone comes first" 
   })
 }
 
+// The ramp is at 119.999999 at the jib's tip, and above the shelf over the mast.
+test "a jib that finds a tied surface a millionth lower loses the unit, and is drawn"
+    with scenarios {
+  surfaces = """
+    {shelf_at(120)},
+    \{"kind": "ramp", "name": "Ramp", "end": "27", "width": 150, "elevation": 119.999,
+      "sections": [\{"length": 900, "slope": "0.1%"}]}
+    """
+  crane = """
+    \{"name": "Crane", "x": 2020.999, "y": 0, "ground": 100, "height": 20, "jib": \{"reach": 20}}
+    """
+  with_tool(() => {
+    write_file("field.json", level_field(surfaces, crane))
+    expect run_command("field.json --out map.svg").stdout.lines()[0]
+      == "1. Crane: too tall by 1 m. It stands 20 m with a jib of 20 m, and Shelf allows 19 m. A jib of up to 19 m would fit."
+    expect read_file("map.svg") is some(drawing)
+      and drawing.contains("The limit is set 20 m from the mast, on a bearing of 270 degrees.")
+  })
+}
+
 // Both approaches are at 115.3364855 over the first crane, halfway between two millionths.
 test "the first of two ramps that coincide is named, and one that's a thousandth lower isn't tied"
     with scenarios {

@@ -112,15 +112,15 @@ pub fn elevation(written: Form, surface: form.Surface, x: F64, y: F64) -> F64? {
 // The surface that governs a place, and its elevation there to the nearest millionth.
 pub data Roof { name: Text, elevation: F64 }
 
+// Of surfaces that are equally lowest, to within two millionths, the first is named.
 pub fn roof(written: Form, x: F64, y: F64) -> Roof? {
-  var lowest: Roof? = none
-  for surface in written.surfaces {
-    own = (elevation(written, surface, x, y) else continue).round_to(6)
-    if lowest is some(rival) and rival.elevation <= own { continue }
-    lowest = Roof { name: surface.name(), elevation: own }
-  }
+  overhead = written.surfaces.filter_map(surface => {
+    Roof { name: surface.name(), elevation: try elevation(written, surface, x, y) }
+  })
 
-  lowest
+  least = try overhead.map(found => found.elevation).min()
+  first = try overhead.first_where(found => found.elevation <= least + 0.000_002 + hair)
+  Roof { name: first.name, elevation: least.round_to(6) }
 }
 
 // The most whole units that fit between an obstacle's ground and its roof.

@@ -66,11 +66,19 @@ test "the first of equal surfaces is named, and allows no more than any of them 
   }
 }
 
-test "a side view gives the whole of a tied stretch to the first surface" (seed: u32) {
+fn check_tied_stretch(seed: u32) {
   var rng = random.new(seed)
   field = tied_field(edit rng)
   runs = section.through(field, field.obstacles[0].place).governing()
 
   // The shelf is over the ground between the runway and the slope.
   expect runs.map(run => run.surface) == [4, 0]
+}
+
+test "a side view gives the whole of a tied stretch to the first surface" (seed: u32) {
+  check_tied_stretch(seed)
+}
+
+test "equal slopes tie even where they're so steep and far that they round two millionths apart" {
+  check_tied_stretch(4_202_258_387)
 }

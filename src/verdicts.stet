@@ -4,8 +4,8 @@ import ./measures { Amount, Elevation, Length, Level, millionths }
 
 pub data Limit {
   surface: Size,  // its position in the airfield's list
-  level: Level,
-  allowed: Int,  // in whole units above the ground, and negative if the ground itself is too high
+  level: Level,   // the lowest of those that tie
+  allowed: Int,   // in whole units above the ground, and negative if the ground itself is too high
 }
 
 pub type Verdict = clear(Limit) | too_tall(Limit, excess: Amount) | outside
@@ -28,29 +28,32 @@ spec fn fits(levels: [Level?], ground: Elevation, thousandths: Int) -> Bool {
   }
 }
 
-// Whether this surface is overhead, no other is lower, and none that's listed earlier is as low.
+// Whether `level` is the lowest of all, and this surface is the first within two millionths of it.
 spec fn governs(levels: [Level?], surface: Int, level: Int) -> Bool {
   0 <= surface < levels.size
     and levels[surface] is some(own)
-    and own == level
+    and own <= level + 2
+    and (any other in levels { other is some(least) and least == level })
     and every other in 0..levels.size {
-      if levels[other] is some(rival) { level < rival or (level == rival and surface <= other) }
+      if levels[other] is some(rival) { level <= rival and (level + 2 < rival or surface <= other) }
     }
 }
 
-// `levels` has an entry for each surface, which is none if that surface isn't overhead.
+// Levels this close tie. Equal elevations each have their own floating-point error, so they can be
+// rounded a millionth apart, or two on the steepest slopes farthest from the origin.
+const tie_margin = 2
+
+// Returns the first surface that ties for lowest, and the lowest level of all, so that a tie never
+// adds height. `levels` has an entry for each surface, which is none if that surface isn't
+// overhead.
 pub fn lowest(levels: [Level?]) -> (Size, Level)? {
   claim (result is none) == every level in levels { level is none }
   claim if result is some((surface, level)) { governs(levels, surface, level) }
 
-  var best: (Size, Level)? = none
-  for surface, overhead in levels {
-    level = overhead else continue
-    if best is some((_, least)) and least <= level { continue }
-    best = (surface, level)
-  }
-
-  best
+  least = try levels.filter_map(level => level).min()
+  first = levels.find_where(overhead => overhead is some(level) and level <= least + tie_margin)
+    else panic("the lowest ties with itself")
+  (first, least)
 }
 
 pub fn judge(levels: [Level?], ground: Elevation, height: Length) -> Verdict {

@@ -4,6 +4,14 @@ test "the lowest surface governs, and a tie goes to the first" {
   expect lowest([]) is none
 }
 
+test "two millionths above the lowest is a tie, which keeps the lower level, and three isn't" {
+  expect lowest([each(5, 6), 4]) == (0, 4)
+  expect lowest([7, 4]) == (1, 4)
+  expect lowest([8, 6, 4]) == (1, 4)
+  expect judge([120_000_000, 119_999_999], 100, 20)
+    == :too_tall(Limit { surface: 0, level: 119_999_999, allowed: 19 }, 1)
+}
+
 test "an obstacle is judged against the height that's rounded down" {
   limit = Limit { surface: 1, level: 120_600_000, allowed: 20 }
   expect judge([145_000_000, 120_600_000], 100, 20) == :clear(limit)
