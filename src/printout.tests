@@ -12,7 +12,8 @@ pub data Mark {
   // A path's lines, a rectangle's corners, a circle's centre and then its rim, or the point that a
   // text is anchored at, halfway up its letters.
   lines: List<List<Point>>,
-  groups: List<Int>,  // those that it's in, outermost first
+  groups: List<Int>,   // those that it's in, outermost first
+  squeeze: F64 = 1.0,  // a text's width, as a fraction of its natural one
 }
 
 pub fn Mark.place(self) -> Point { @lines[0][0] }
@@ -125,7 +126,7 @@ pub fn number(text: Str) -> F64 {
   text.replace(",", "").to_float() else panic("{text} should be a number")
 }
 
-data Group { id: Int, offset: Point, angle: F64 }
+data Group { id: Int, offset: Point, angle: F64, squeeze: F64 }
 
 pub fn read(drawing: Str) -> Panel {
   (stylesheet, some(body)) = drawing.cut_text("</style>") else panic("a sheet has a style")
@@ -138,6 +139,7 @@ pub fn read(drawing: Str) -> Panel {
         id,
         offset: point(between(element, "translate(", ")") else "0 0"),
         angle: number(between(element, "rotate(", ")") else "0").to_radians(),
+        squeeze: number(between(element, "scale(", " 1)") else "1"),
       })
       "/g" => _ = open.pop()
       "svg" => marks.push(Mark {
@@ -159,6 +161,7 @@ pub fn read(drawing: Str) -> Panel {
         words,
         lines: outline(tag, element).map(line => line.map(corner => on_paper(corner, open))),
         groups: open.map(group => group.id),
+        squeeze: open.last()?.squeeze else 1.0,
       })
     }
   }
