@@ -1,10 +1,11 @@
 // Sets the words of a finished sheet in Arial, and checks that a reader could see them all.
+import random { Rng }
 import ./figures { Units }
 import ./geometry { Point, Window }
 import ./measures { plain }
 import ./printout { Mark, blur }
 import ./reading
-import ./samples { marlow, rising_field }
+import ./samples { marlow, rising_field, usual_surfaces }
 import ./sheet
 import ./side_view
 
@@ -99,4 +100,58 @@ test "a long name in capitals doesn't run into the next view" {
     \{"name": "Hospital crane", "x": 400, "y": 2500, "ground": 157, "height": 57}
     """
   check_words(rising_field(surfaces, obstacles), each(Units.all))
+}
+
+fn random_name(edit rng: Rng) -> Text {
+  letters = ["W", "m", "O", "@", "起", "Tower ", "NEW QUAY, "][rng.below(7)]
+  letters.repeat(rng.between(1, [4, 20, 60, 300][rng.below(4)]))
+}
+
+// Its names are of any length and width. Its obstacles are near or far, with or without a jib, and
+// their ground is anywhere from well below their limit to well above it.
+fn wordy_field(edit rng: Rng) -> Text {
+  obstacles = List.filled_by(4, index => {
+    [spread, relief, height, reach] = [
+      [400, 400, 6000, 100_000_000],
+      [20, 80, 80, 99_900],
+      [0, 60, 60, 1_000_000],
+      [1, 100, 3000, 1_000_000],
+    ].map(choices => choices[rng.below(4)]) else panic("four")
+    jib = if rng.below(2) == 0 { "" } else { ", \"jib\": \{\"reach\": {rng.between(1, reach)}}" }
+    """
+      \{"name": "{random_name(edit rng)}{index}", "x": {rng.between(-1000, 4000)},
+        "y": {rng.between(-spread, spread)}, "ground": {100 + rng.between(-relief, relief)},
+        "height": {rng.between(0, height)}{jib}}
+      """
+  })
+
+  var source = rising_field(usual_surfaces, obstacles.join(", "))
+  for index, name in ["09/27", "Strip", "Approach", "Sides", "Shelf", "Cone"] {
+    source = source.replace("\"{name}\"", "\"{random_name(edit rng)}{index}\"")
+  }
+
+  source
+}
+
+test "no words in any side view are hidden, or outside the view" (seed: u32, units: Units) {
+  set_time_limit(120s)
+  var rng = random.new(seed)
+  check_words(wordy_field(edit rng), units)
+}
+
+test "no name in the legend runs into the next entry, however wide its letters" {
+  name = each("W", "O", "起").repeat(each(8, 20, 45))
+  field = reading.read_airfield(marlow.replace("Strip 08/26", name))
+  entries = printout.read(sheet.draw(field, [], 1000)).around_each("rect.area")
+  expect clashes(entries.flat_map(entry => entry.all("text"))) == []
+}
+
+test "a name of any length is squeezed to fit, and never to nothing" {
+  name = "W".repeat(each(23_000, 100_000))
+  check_words(
+    rising_field(usual_surfaces, """
+      \{"name": "{name}", "x": 900, "y": 300, "ground": 100, "height": 30}
+      """),
+    :both,
+  )
 }
