@@ -12,6 +12,7 @@
 6. A mistake in the airfield's file is refused with its place, and never guessed at. No run overwrites any airfield's file, however the airfield was given.
 7. A longer jib or a wider swing never allows more height.
 8. `--both-units` only adds the brackets. It changes no verdict, governing surface or figure in the file's own unit.
+9. Every side view shows its obstacle's name, its ground and any allowed height, with no other words over them.
 
 ## Other rules
 - The map's contours are elevations, on the same datum as the runway ends. An allowed height is measured from the obstacle's own ground.
@@ -36,4 +37,4 @@
 - The close-up is left out if its scale wouldn't be at least one and a half times the overview's.
 - A side view runs from the nearest point of a runway's centre line through the obstacle. If a jib lowers the whole-number allowed height or changes the governing surface, it runs instead from the mast through a place that sets the limit, and shows the jib turned that way, a third of the plot wide. Its caption gives that place to three decimal places.
 - A side view stretches or squeezes heights and says by how much, and shows the ground only at the obstacle. It samples the surfaces where the limit is set and at about every pixel, so elsewhere it can miss a narrower stretch, or draw one a pixel wide.
-- With `--both-units`, the words above every side view and the mark of its allowed height are squeezed if they might not fit in the view.
+- A side view's words are squeezed if they might not fit in its width, and are never wrapped or cut. A surface whose name is too wide for its stretch of air gets its letter there. The ground's label goes above the ground's level if the mark of the allowed height is at its usual height.

@@ -89,8 +89,9 @@ Only tested:
 - That no surface is lower anywhere in a swing than where it was found to be, and that a longer jib or a wider swing never allows more height. On random cranes, the model has to agree at the place that's found, and be no lower at others, which include edges and corners that a swing only just takes in. A script runs 500 jibs, and tries each stated reach, in both units.
 - Decoding the JSON, accepting a good file and refusing a mistaken one.
 - How the report writes its numbers and units, how it describes a jib, the counts in its summary, and the exit codes.
-- That `--both-units` changes no other words in the report or on the sheet, and that a side view's words and mark then stay within its width, by Arial's letters.
+- That `--both-units` changes no other words in the report or on the sheet.
+- That each side view shows its obstacle's name, its ground and any allowed height, and that all of its words are apart and within its width. Random views are measured by Arial's letters.
 - That a map is saved whole or not at all, whatever crashes or fails, that an old sheet does get replaced, and what `--out` does with a link, a folder, a pipe or a device.
 - All of the drawing. The tests read the finished SVG back, for the example and for random airfields, and measure it by its own grid, axes and legend against the file and the model. That covers each map's scale, runways, obstacles, swings, colours, letters, borders, contours and labels, and each side view's axes, tower, jib, caption, limit and surfaces. Areas and lines are tried at random spots, to within three units or a pixel, and borders also all round each area. Other tests cover tied cones, small level areas and crowded sites. A script also measures a large airfield's SVG against its report.
 
-Neither: how the sheet looks in a viewer, such as whether its fonts make two labels touch.
+Neither: how the sheet looks in a viewer, such as whether a font that's wider than Arial makes two labels touch.

@@ -74,8 +74,10 @@ fn along(path: [Point], distance: F64) -> Turned {
   panic("the distance is less than the path's length")
 }
 
-// About how much room some text needs.
-pub fn size_of(words: Str) -> Point { at(F64(words.char_count()) * 6.5 + 8.0, 16.0) }
+// Enough room for some text, with a margin unless its letters are wide.
+pub fn size_of(words: Str) -> Point {
+  at(max(F64(words.char_count()) * 6.5 + 8.0, greatest_width(words)), 16.0)
+}
 
 // At least the width of some text in the sheet's 12-pixel font, even in bold.
 pub fn greatest_width(words: Str) -> F64 { words.char_list().sum(char => ems(char)) * 12.0 }

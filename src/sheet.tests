@@ -43,20 +43,12 @@ test "no entry in the legend is drawn over another" {
   }
 }
 
-// Each line's words are squeezed by their length, so this leaves out the squeezes.
-fn unsqueezed(drawing: Str) -> List<Text> {
-  drawing.lines().map(line => {
-    (before, some(rest)) = line.cut_text(" scale(") else return copy line
-    "{before}{rest.cut(')').1 else panic("a bracket is closed")}"
-  })
-}
-
 test "both units add brackets to the side views, and change nothing else on the sheet" {
   field = reading.read_airfield(marlow.replace("metres", each("metres", "feet")))
   own = draw(field, field.findings(), none, :own)
   both = draw(field, field.findings(), none, :both)
   expect both.cut_text(">Side views<").0 == own.cut_text(">Side views<").0
-  expect unsqueezed(printout.without_conversions(both)) == unsqueezed(own)
+  expect printout.without_conversions(both) == own
 
   // There are three excesses, five allowed heights and their marks, and one jib.
   expect both.count(" (") == own.count(" (") + 14

@@ -14,6 +14,9 @@ import ./svg { at }
 pub const size = at(560.0, 350.0)
 const plot = Window { low: at(36.0, 70.0), high: at(530.0, 296.0) }
 
+// Words whose baselines are this far apart don't touch, even with their white outlines.
+const line_height: F64 = 15.0
+
 // The distances and elevations that the plot spans.
 data Axes { range: Window }
 
@@ -65,9 +68,8 @@ fn heading(field: Airfield, index: Size, finding: Finding, units: Units) -> List
   style = svg.verdict_style(finding.verdict)
   badge_width = lettering.badge_size("{index + 1}").x
   var drawn = lettering.badge(style, at(badge_width / 2.0, 14.0), "{index + 1}")
-  name = finding.obstacle.name
-  name_width = width_of(name, 1.2, finding, units)
-  drawn.push(fitted("name", at(badge_width + 6.0, 19.0), name, name_width))
+  start = at(badge_width + 6.0, 19.0)
+  drawn.push(fitted("name", start, finding.obstacle.name, plot.high.x - start.x, name_font))
   drawn.push(svg.text("{style} outcome", at(0.0, 40.0), report.outcome(field, finding, units)))
   reason = report.reason(field, finding, units)
   notes: List<(F64, Text)> = match report.remedy(field, finding, units) {
@@ -75,28 +77,21 @@ fn heading(field: Airfield, index: Size, finding: Finding, units: Units) -> List
     none => [(57.0, reason)]
   }
 
-  for (y, words) in notes {
-    drawn.push(fitted("note", at(0.0, y), words, width_of(words, 1.0, finding, units)))
-  }
+  for (y, words) in notes { drawn.push(fitted("note", at(0.0, y), words, plot.high.x)) }
 
   drawn
 }
 
-// With a jib or both units, the words often fill the view, which leaves no room for a guess that's
-// too small.
-fn width_of(words: Str, font_scale: F64, finding: Finding, units: Units) -> F64 {
-  if finding.obstacle.jib is none and units == :own {
-    return labels.size_of(words).x * font_scale * 0.9
-  }
+// These are at least the sizes that style.html gives, as multiples of the usual one.
+const name_font: F64 = 1.2
+const axis_font: F64 = 10.0 / 12.0
 
-  labels.greatest_width(words) * font_scale
-}
-
-// Text that's too long for the view is squeezed, so that it doesn't run into the next.
-fn fitted(style: Str, place: Point, words: Str, width: F64, right: F64 = plot.high.x) -> Html {
-  squeeze = min((right - place.x) / width, 1.0)
+// Words that might be wider than `room` are squeezed toward their place, so that none is cut off.
+fn fitted(style: Str, place: Point, words: Str, room: F64, font: F64 = 1.0) -> Html {
+  width = labels.greatest_width(words) * font
+  if width <= room { return svg.text(style, place, words) }
   line = svg.text(style, at(0.0, 0.0), words)
-  "<g transform='translate({svg.pixels(place.x)} {svg.pixels(place.y)}) scale({squeeze.to_fixed(3)} 1)'>{line}</g>\n"
+  "<g transform='translate({svg.pixels(place.x)} {svg.pixels(place.y)}) scale({to_figures(room / width, 3)} 1)'>{line}</g>\n"
 }
 
 // The air that must stay clear is filled in its surface's colour. Higher surfaces are dashed.
@@ -151,7 +146,8 @@ fn Axes.rulers(self, field: Airfield, slice: Section) -> List<Html> {
   for elevation in svg.ticks(@range.low.y, @range.high.y, svg.round_step(28.0 / @scale().y)) {
     left = @to_page(at(@range.low.x, F64(elevation)))
     drawn.push(svg.path("grid", [left, at(plot.high.x, left.y)]))
-    drawn.push(svg.text("axis right", left.plus(at(-5.0, 3.5)), "{elevation}"))
+    end = left.plus(at(-5.0, 3.5))
+    drawn.push(fitted("axis right", end, "{elevation}", end.x, axis_font))
   }
 
   // A short jib's view may not span a whole unit, so its ticks are counted in thousandths.
@@ -164,7 +160,7 @@ fn Axes.rulers(self, field: Airfield, slice: Section) -> List<Html> {
     drawn.push(svg.text("axis centred", foot.plus(at(0.0, 15.0)), plain(distance).with_commas()))
   }
 
-  stretch = two_figures(@scale().y / @scale().x)
+  stretch = to_figures(@scale().y / @scale().x, 2)
   start = match slice.start {
     :runway(runway) => "runway {field.runways[runway].name}"
     :mast(_, _) => "the mast"
@@ -172,7 +168,7 @@ fn Axes.rulers(self, field: Airfield, slice: Section) -> List<Html> {
 
   caption =
     "Elevation against distance from {start}, in {field.unit.name}. Heights are drawn ×{stretch}."
-  drawn.push(svg.text("axis", at(plot.low.x, plot.high.y + 30.0), caption))
+  drawn.push(fitted("axis", at(plot.low.x, plot.high.y + 30.0), caption, plot.size().x, axis_font))
   if slice.start is :mast(direction, _) {
     place = "{three_places(slice.distance)} {field.unit.symbol} from the mast"
     words = "The limit is set {place}, on a bearing of {bearing(direction)} degrees."
@@ -189,10 +185,10 @@ fn bearing(direction: Point) -> Text {
   three_places((direction.x.atan2(direction.y).to_degrees().round_to(3) + 360.0) % 360.0)
 }
 
-// With one decimal place, or as many more as it takes to show two figures.
-fn two_figures(number: F64) -> Text {
+// With one decimal place, or as many more as it takes to show `count` figures.
+fn to_figures(number: F64, count: Int) -> Text {
   leading = number.log10().floor().to_int() else panic("a scale is positive")
-  number.to_fixed(max(1 - leading, 1))
+  number.to_fixed(max(count - 1 - leading, 1))
 }
 
 fn Axes.obstacle(self, slice: Section, finding: Finding, unit: Unit, units: Units) -> List<Html> {
@@ -205,11 +201,10 @@ fn Axes.obstacle(self, slice: Section, finding: Finding, unit: Unit, units: Unit
       low: foot.minus(at(12.0, 0.0)),
       high: at(foot.x + 12.0, plot.high.y),
     }),
-    svg.text("elevation", foot.plus(at(16.0, 16.0)), "ground at {plain(finding.obstacle.ground)}"),
     svg.path("mast", lattice(foot, top)),
   ]
 
-  limit = finding.verdict.limit() else return drawn
+  limit = finding.verdict.limit() else return drawn + [ground_label(finding, foot, none)]
   allowed = @to_page(at(slice.distance, ground + F64(limit.allowed)))
   if finding.verdict is :too_tall(_, _) {
     drawn.push(svg.path("mast tall", lattice(at(foot.x, min(allowed.y, foot.y)), top)))
@@ -225,16 +220,23 @@ fn Axes.obstacle(self, slice: Section, finding: Finding, unit: Unit, units: Unit
   }
 
   drawn.push(svg.path("rule", [allowed.minus(at(10.0, 0.0)), allowed.plus(at(12.0, 0.0))]))
-  drawn.push(allowed_mark(allowed.plus(at(16.0, -4.0)), limit.allowed, unit, units))
+
+  // The mark may run on into the margin beside the plot.
+  mark = allowed.plus(at(16.0, -4.0))
+  words = "{figures.limit(limit.allowed, unit, units)} allowed"
+  drawn.push(ground_label(finding, foot, mark))
+  drawn.push(fitted("key", mark, words, size.x - mark.x))
   drawn
 }
 
-// It may run on into the margin beside the plot, but a long figure in both units could pass that.
-fn allowed_mark(place: Point, allowed: Int, unit: Unit, units: Units) -> Html {
-  words = "{figures.limit(allowed, unit, units)} allowed"
-  width = labels.greatest_width(words)
-  if units == :own or place.x + width <= size.x { return svg.text("key", place, words) }
-  fitted("key", place, words, width, right: size.x)
+// It goes just below the ground's level, or above that if the mark is in the way.
+fn ground_label(finding: Finding, foot: Point, mark: Point?) -> Html {
+  var place = foot.plus(at(16.0, 16.0))
+  if mark is some(taken) and (taken.y - place.y).abs() < line_height {
+    place.y = min(foot.y - 4.0, taken.y - line_height)
+  }
+
+  svg.text("elevation", place, "ground at {plain(finding.obstacle.ground)}")
 }
 
 // A tower's two legs, and the braces between them.

@@ -448,14 +448,13 @@ test "a crane's words are squeezed into its view, even if they're all wide lette
   source = crane_at(1000, 300, `"reach": 60`).replace("Crane", name).replace("Sides", name)
   field = reading.read_airfield(source)
   drawing = sheet.draw(field, field.findings(), 1000)
-  [for_name, for_reason, for_remedy] = drawing.split_text(" scale(")
+  [for_name, for_reason] = drawing.split_text(" scale(")
       .list()[1..]
       .map(rest => { number(rest.cut(' ').0) })
-    else panic("the name, the reason and the remedy can each be squeezed")
+    else panic("the name and the reason should be squeezed, and not the remedy")
 
   expect for_name * 14.0 * F64(200 * bold_width) / 1000.0 <= 530.0
   expect for_reason * 12.0 * F64(200 * plain_width) / 1000.0 <= 530.0
-  expect for_remedy == 1.0
 }
 
 test "any side view reads true in both units" (seed: u32, has_jibs: Bool) {
