@@ -147,6 +147,56 @@ test "an interval that isn't a positive whole number is refused" with scenarios 
   })
 }
 
+fn too_fine(interval: Int, smallest: Int) -> CommandResult {
+  refused(
+    "--interval {interval} is too fine: a map's highest limit would be more than 2,000 intervals above its lowest. The smallest that's accepted is {smallest}"
+  )
+}
+
+const cliff = """
+  \{"kind": "ramp", "name": "R", "end": "27", "width": 1000000,
+    "sections": [\{"length": 1000000, "slope": "1000%"}]}
+  """
+
+test "an interval that's too fine is refused, with the smallest that isn't" with scenarios {
+  (source, smallest) =
+    each((rising_field(cliff, ""), 5000), (marlow.replace(`"top": 245`, `"top": 24500`), 13))
+
+  with_tool(() => {
+    write_file("field.json", source)
+    write_file("map.svg", "<svg/>")
+    expect run_command("field.json --out map.svg --interval 1") == too_fine(1, smallest)
+    expect read_file("map.svg") == "<svg/>"
+  })
+}
+
+test "no interval is refused without both --out and --interval" with scenarios {
+  crane = `{"name": "Crane", "x": 2200.435, "y": 10, "ground": 100, "height": 30}`
+  expected = """
+    1. Crane: clear. It stands 30 m, and R allows 4008 m.
+    1 obstacle: 1 clear, 0 too tall, 0 outside
+    """
+  check_report(
+    rising_field(cliff, crane),
+    expected,
+    "field.json {each("--interval 1", "--out map.svg")}",
+  )
+}
+
+test "a map that rises by just under 2,000 intervals is drawn" with scenarios {
+  ramp = """
+    \{"kind": "ramp", "name": "Approach", "end": "27", "offset": 60, "width": 1000,
+      "sections": [\{"length": 49975, "slope": "4%"}]}
+    """
+  mast = `{"name": "Mast", "x": 11860, "y": 0, "ground": 304, "height": 210}`
+  expected = """
+    1. Mast: too tall by 10 ft. It stands 210 ft, and Approach allows 200 ft.
+    1 obstacle: 0 clear, 1 too tall, 0 outside
+    """
+  source = rising_field(ramp, mast).replace("metres", "feet")
+  check_report(source, expected, "field.json --out map.svg --interval 1")
+}
+
 test "a report that can't be printed is a failure" with scenarios {
   with_tool(() => {
     tool = start_command("marlow.json")
