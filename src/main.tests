@@ -1,7 +1,9 @@
 import file_details
+import random
 import server/scenarios {
   CommandResult, check_all_or_nothing, main_host, read_file, run_command, start_command, write_file,
 }
+import ./measures { Amount }
 import ./samples { level_field, marlow, rising_field, usual_surfaces }
 
 fn with_tool(scene: fn()) {
@@ -167,6 +169,40 @@ test "an interval that's too fine is refused, with the smallest that isn't" with
     write_file("map.svg", "<svg/>")
     expect run_command("field.json --out map.svg --interval 1") == too_fine(1, smallest)
     expect read_file("map.svg") == "<svg/>"
+  })
+}
+
+// The map's limits span `relief` by the file's figures, which is on or beside a boundary.
+test "an interval is accepted exactly when the map rises by at most 2,000 of them" (seed: u32)
+    with scenarios {
+  set_time_limit(120s)
+  var rng = random.new(seed)
+  relief = Amount.units(rng.between(1, 40) * 2_000_000 + rng.between(-1, 1))
+  foot = Amount.units(rng.between(-9_000_000, 9_000_000))
+  surfaces = if rng.below(2) == 0 {
+    """
+      \{"kind": "ramp", "name": "Ramp", "end": "27", "width": 300, "elevation": {foot},
+        "sections": [\{"length": {relief * 5}, "slope": "20%"}]}
+      """
+  } else {
+    """
+      \{"kind": "ramp", "name": "Ramp", "end": "27", "width": 300, "elevation": {foot},
+        "sections": [\{"length": 900, "slope": "3.33%"}]},
+      \{"kind": "sides", "name": "Sides", "of": ["Ramp"], "slope": "1 in 7", "top": {foot + relief}}
+      """
+  }
+
+  far_end = "\"x\": {rng.between(500, 3000)}, \"y\": {rng.between(-3000, 3000)}"
+  smallest = relief.units.ceil_div(2_000_000)
+  with_tool(() => {
+    write_file("field.json", level_field(surfaces, "").replace(`"x": 2000, "y": 0`, far_end))
+    if smallest > 1 {
+      expect run_command("field.json --out map.svg --interval {smallest - 1}")
+        == too_fine(smallest - 1, smallest)
+      expect read_file("map.svg") is none
+    }
+
+    expect run_command("field.json --out map.svg --interval {smallest}").exit_code == 0
   })
 }
 
