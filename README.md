@@ -13,7 +13,7 @@ Build it with `stet build`, and then:
     6. Wind farm mast: outside all the supplied surfaces. It stands 120 m.
     6 obstacles: 2 clear, 3 too tall, 1 outside
 
-Without `--out`, it only prints the report. `--interval 20` sets the spacing of the contours. It exits with 0 whatever the verdicts are, with 2 for a mistake in the command or the file, and with 3 if output can't be written.
+Without `--out`, it only prints the report. `--interval 20` sets the spacing of the contours. With `--out`, an interval is refused if a map's highest limit is more than 2,000 intervals above its lowest, and you're told the smallest that would do. The command exits with 0 whatever the verdicts are, with 2 for a mistake in the command or the file, and with 3 if output can't be written.
 
 `--out` replaces a file only if it's empty or begins with `<svg`, as a sheet does. Any other file, or one that can't be read, is left as it is, and the command exits with 2 and prints no report.
 
@@ -92,6 +92,7 @@ Only tested:
 - That `--both-units` changes no other words in the report or on the sheet.
 - That each side view shows its obstacle's name, its ground and any allowed height, and that all of its words are apart and within its width. Random views are measured by Arial's letters.
 - That a map is saved whole or not at all, whatever crashes or fails, that an old sheet does get replaced, and what `--out` does with a link, a folder, a pipe or a device.
+- Which intervals are refused, and that the smallest one named is right.
 - All of the drawing. The tests read the finished SVG back, for the example and for random airfields, and measure it by its own grid, axes and legend against the file and the model. That covers each map's scale, runways, obstacles, swings, colours, letters, borders, contours and labels, and each side view's axes, tower, jib, caption, limit and surfaces. Areas and lines are tried at random spots, to within three units or a pixel, and borders also all round each area. Other tests cover tied cones, small level areas and crowded sites. A script also measures a large airfield's SVG against its report.
 
 Neither: how the sheet looks in a viewer, such as whether a font that's wider than Arial makes two labels touch.

@@ -2,6 +2,7 @@ import cli
 import io
 import system
 import ./figures { Units }
+import ./plan
 import ./reading
 import ./report
 import ./sheet
@@ -123,11 +124,14 @@ fn run(options: Options) {
 
   findings = field.findings()
   if options.out is some(out) {
-    save(
-      sheet.draw(field, findings, options.interval, options.units()),
-      out.path(),
-      options.airfield.path(),
-    ) catch io.Error(e) {
+    drawing = sheet.draw(field, findings, options.interval, options.units()) catch e {
+      fail Stop {
+        problem: :input,
+        message: "--interval {e.interval} is too fine: a map's highest limit would be more than {plan.max_intervals.with_commas()} intervals above its lowest. The smallest that's accepted is {e.smallest}",
+      }
+    }
+
+    save(drawing, out.path(), options.airfield.path()) catch io.Error(e) {
       fail Stop { problem: :output, message: "{e}" }
     }
   }

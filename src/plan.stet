@@ -10,10 +10,22 @@ import ./swings { Swing }
 
 pub data Plan { frame: Frame, lowest: Envelope, interval: Int, contours: List<Contour> }
 
+// A map's highest limit may be this many intervals above its lowest.
+pub const max_intervals = 2000
+
+pub data TooFine { interval: Int, smallest: Int }
+
 // With no interval given, it picks a round one that gives up to 20 contours.
 pub fn survey(field: Airfield, frame: Frame, wanted_interval: Int?) -> Plan {
   lowest = envelope.envelope(field.surfaces, frame.ground)
   relief = contours.elevation_range(lowest).map(((low, high)) => high - low) else 0.0
+  if wanted_interval is some(wanted) {
+    // Without the slack, rounding could refuse a map that's exactly at the limit.
+    smallest = ((relief - lowest.slack) / F64(max_intervals)).ceil().to_int()
+      else panic("the file's ranges limit an elevation")
+    if wanted < smallest { fail TooFine { interval: wanted, smallest } }
+  }
+
   interval = wanted_interval else svg.round_step(relief / 20.0)
   Plan { frame, lowest, interval, contours: contours.contours(lowest, interval) }
 }

@@ -92,6 +92,8 @@ fn swing_legend(field: Airfield) -> List<(List<Html>, Text)> {
   [([sample], "The swing of a crane's jib, to scale and in its verdict's colour")]
 }
 
+// Fails if the interval is too fine. The overview comes first and shows every surface whole, so the
+// smallest interval that it accepts does for the close-up too.
 pub fn draw(field: Airfield, findings: [Finding], interval: Int?, units: Units = :own) -> Text {
   var page = Page {}
   page.add(title(field, findings), 76.0)

@@ -142,3 +142,14 @@ for crane, line in zip(cranes, both):
 for changed in (lowered, shortened):
     assert len(changed) > 10, len(changed)
     assert not any(": too tall" in line for line in verdicts(changed))
+
+# With its cones' tops mistyped, a fine interval is refused, and the one that's named is accepted.
+with open("tall.json", "w") as file:
+    file.write(json.dumps(field).replace('"top": 245', '"top": 24500'))
+command = [os.environ["PROGRAM"], "tall.json", "--out", "tall.svg", "--interval"]
+refusal = subprocess.run([*command, "1"], capture_output=True, encoding="utf-8", timeout=60)
+assert (refusal.returncode, refusal.stdout) == (2, "") and refusal.stderr.endswith(" is 13\n"), refusal
+assert not os.path.exists("tall.svg")
+subprocess.run([*command, "13"], check=True, stdout=subprocess.DEVNULL, timeout=60)
+with open("tall.svg", encoding="utf-8") as file:
+    assert "Contours every 13 m." in file.read()
