@@ -155,3 +155,12 @@ test "a name of any length is squeezed to fit, and never to nothing" {
     :both,
   )
 }
+
+// These are told what jib would fit, on a line just above the plot. Their axes end at many heights.
+test "the axis's top number stays clear of the words above the plot" {
+  cranes = List.filled_by(40, index => """
+    \{"name": "Crane {index}", "x": 900, "y": 280, "ground": {100 - index}, "height": {30 + index},
+      "jib": \{"reach": 60}}
+    """)
+  check_words(rising_field(usual_surfaces, cranes.join(", ")), :own)
+}
