@@ -143,7 +143,10 @@ fn Axes.visible(self, run: Run) -> List<List<Point>> {
 
 fn Axes.rulers(self, field: Airfield, slice: Section) -> List<Html> {
   var drawn: List<Html> = [svg.rectangle("frame", plot)]
-  for elevation in svg.ticks(@range.low.y, @range.high.y, svg.round_step(28.0 / @scale().y)) {
+
+  // A number at the very top would stick out of the plot, into the words above it.
+  highest = @range.high.y - 4.0 / @scale().y
+  for elevation in svg.ticks(@range.low.y, highest, svg.round_step(28.0 / @scale().y)) {
     left = @to_page(at(@range.low.x, F64(elevation)))
     drawn.push(svg.path("grid", [left, at(plot.high.x, left.y)]))
     end = left.plus(at(-5.0, 3.5))
