@@ -1,7 +1,7 @@
 # Notes
 
 ## Open questions
-- **Which way is a figure in the other unit rounded?** The ticket only asks for a whole number, and its cases also fit rounding to the nearest. But that would break rules 2 and 3, so an allowed height and a jib are rounded down, and an excess up. So 2 m allowed is 6 ft, while 2 m too tall is 7 ft.
+None.
 
 ## Rules that must always hold
 1. Where surfaces overlap, the lowest one governs, and it's the one that's named. Of surfaces that are equally lowest, the first in the file is named, and a tie never allows more height than either alone.

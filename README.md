@@ -50,6 +50,14 @@ A name that's repeated within one `of` or one `runways` is refused, since it may
 
 Where surfaces are equally lowest, the first in the file is named. Elevations are compared to the nearest millionth of a unit, and a difference of one or two millionths can't be told from a tie, so the first is named then too. The allowed height always comes from the lower.
 
+### Slips that aren't caught
+
+Each of these could be what you meant, so it gets no warning, though it can let a crane through that's too tall. Look for them on the map.
+
+- **A faraway obstacle.** With its `x` and `y` swapped, or a digit missing, it's reported as outside, and may be left off the map. Check that each obstacle's dot is there, and where you expect it.
+- **A gap between surfaces,** as when a ramp has an `offset` and its strip has no `beyond_ends`. A higher surface governs the gap, or none does. Check that each ramp meets its strip.
+- **A `top` that's too low,** which ends sides or a cone early. Check that they reach as far as they should. A heavy line at their edge means that the limit jumps or ends there.
+
 ## What's proved, and what's tested
 
 A verdict takes two steps. The first finds which surfaces are over the obstacle, and how low each one comes. That step is only tested, including that it covers a jib's whole swing. A mistake there would give a wrong verdict, whatever else is proved. The second step compares the obstacle with the surfaces that were found.
