@@ -4,7 +4,7 @@
 None.
 
 ## Rules that must always hold
-1. Where surfaces overlap, the lowest one governs, and it's the one that's named. Of surfaces that are equally lowest, the first in the file is named, and a tie never allows more height than either alone.
+1. Where surfaces overlap, the lowest one governs, and it's the one that's named. Of surfaces that are equally lowest, to within two millionths of a unit, the first in the file is named, and a tie never allows more height than either alone.
 2. An allowed height is a whole number, rounded down and never up, in either unit.
 3. Nothing that pokes through any surface, anywhere in its jib's swing, is called clear or outside. Taking the stated amount off an obstacle that's too tall, or shortening its jib to the stated reach, makes it fit, in either unit.
 4. Every obstacle is reported exactly once: clear, too tall by a stated amount, or outside all the surfaces.
