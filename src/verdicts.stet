@@ -50,7 +50,13 @@ pub fn lowest(levels: [Level?]) -> (Size, Level)? {
   claim (result is none) == every level in levels { level is none }
   claim if result is some((surface, level)) { governs(levels, surface, level) }
 
-  least = try levels.filter_map(level => level).min()
+  var best: Level? = none
+  for overhead in levels {
+    level = overhead else continue
+    best = min(best else level, level)
+  }
+
+  least = try best
   first = levels.find_where(overhead => overhead is some(level) and level <= least + tie_margin)
     else panic("the lowest ties with itself")
   (first, least)
