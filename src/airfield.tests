@@ -1,4 +1,4 @@
-fn at(x: F64, y: F64) -> Point { Point { x, y } }
+import ./geometry { at }
 
 // A ramp of 2% that leads from (0, 0) toward (4, 3), and passes through a shelf at 145.
 fn ramp_and_shelf(take obstacles: List<Obstacle>) -> Airfield {

@@ -1,12 +1,10 @@
 import random
 import ./airfield { Surface }
-import ./geometry { Window }
+import ./geometry { Window, at }
 import ./lanes { Rise }
 import ./reading
 import ./rounds
 import ./samples
-
-fn at(x: F64, y: F64) -> Point { Point { x, y } }
 
 const window = Window { low: at(-5000.0, -5000.0), high: at(5000.0, 5000.0) }
 

@@ -1,14 +1,12 @@
 import random
 import ./frame
-import ./geometry { Facet }
+import ./geometry { Facet, at }
 import ./lanes
 import ./measures
 import ./reading
 import ./rounds
 import ./samples
 import ./verdicts
-
-fn at(x: F64, y: F64) -> Point { Point { x, y } }
 
 const east = Plane.past(at(0.0, 0.0), at(1.0, 0.0))
 const window = Window { low: at(0.0, 0.0), high: at(100.0, 10.0) }

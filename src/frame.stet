@@ -1,7 +1,6 @@
 // Chooses which ground each map shows, and at what scale.
 import ./airfield { Airfield }
-import ./geometry { Point, Window }
-import ./svg { at }
+import ./geometry { Point, Window, at }
 
 pub const width: F64 = 1120.0
 const min_height: F64 = 360.0

@@ -5,6 +5,8 @@ pub const tolerance: F64 = 0.000_001
 
 pub data Point { x: F64, y: F64 }
 
+pub fn at(x: F64, y: F64) -> Point { Point { x, y } }
+
 pub fn Point.plus(self, other: Point) -> Point { Point { x: @x + other.x, y: @y + other.y } }
 pub fn Point.minus(self, other: Point) -> Point { Point { x: @x - other.x, y: @y - other.y } }
 pub fn Point.times(self, factor: F64) -> Point { Point { x: @x * factor, y: @y * factor } }

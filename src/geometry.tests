@@ -1,5 +1,3 @@
-fn at(x: F64, y: F64) -> Point { Point { x, y } }
-
 const square = [at(0.0, 0.0), at(4.0, 0.0), at(4.0, 4.0), at(0.0, 4.0)]
 const east = Plane.past(at(0.0, 0.0), at(1.0, 0.0))
 

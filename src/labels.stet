@@ -1,7 +1,6 @@
 // Finds room on a map for labels, so that they don't cover each other. The first to ask is served
 // first.
-import ./geometry { Point, Window }
-import ./svg { at }
+import ./geometry { Point, Window, at }
 
 pub type Room { page: Window, taken: List<Window> = [] }
 

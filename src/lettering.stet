@@ -2,11 +2,11 @@
 import markup
 import ./airfield { Airfield, Finding }
 import ./envelope { Cell }
-import ./geometry { Point, Window }
+import ./geometry { Point, Window, at }
 import ./labels { Room }
 import ./measures
 import ./plan { Plan }
-import ./svg { at }
+import ./svg
 
 // A surface's letter on the maps and in the legend: A to Z, and then AA, AB and so on.
 pub fn letter(surface: Size) -> Text {

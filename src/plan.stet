@@ -4,8 +4,8 @@ import ./airfield { Airfield, Finding }
 import ./contours { Contour }
 import ./envelope { Envelope }
 import ./frame { Frame }
-import ./geometry { Point }
-import ./svg { at }
+import ./geometry { Point, at }
+import ./svg
 import ./swings { Swing }
 
 pub data Plan { frame: Frame, lowest: Envelope, interval: Int, contours: List<Contour> }

@@ -1,8 +1,7 @@
 import random
+import ./geometry { at }
 import ./measures { Bearing, Length }
 import ./swings { Jib }
-
-fn at(x: F64, y: F64) -> Point { Point { x, y } }
 
 fn over(round: Round, x: F64, y: F64) -> F64? {
   round.elevation_at(at(x, y)).map(elevation => elevation.round_to(6))

@@ -3,13 +3,13 @@ import markup
 import ./airfield { Airfield, Finding }
 import ./figures { Units }
 import ./frame
-import ./geometry { Window }
+import ./geometry { Window, at }
 import ./labels
 import ./lettering
 import ./plan { Plan }
 import ./report
 import ./side_view
-import ./svg { at }
+import ./svg
 
 const style: Html = embed "style.html"
 const margin: F64 = 70.0

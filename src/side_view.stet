@@ -3,13 +3,13 @@
 import markup
 import ./airfield { Airfield, Finding, Unit }
 import ./figures { Units }
-import ./geometry { Point, Window }
+import ./geometry { Point, Window, at }
 import ./labels
 import ./lettering
 import ./measures { Amount, float, plain }
 import ./report
 import ./section { Run, Section }
-import ./svg { at }
+import ./svg
 
 pub const size = at(560.0, 350.0)
 const plot = Window { low: at(36.0, 70.0), high: at(530.0, 296.0) }

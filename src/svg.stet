@@ -3,8 +3,6 @@ import markup
 import ./geometry { Point, Window }
 import ./verdicts { Verdict }
 
-pub fn at(x: F64, y: F64) -> Point { Point { x, y } }
-
 pub fn pixels(number: F64) -> Text { number.to_fixed(2).without_trailing_zeros() }
 
 pub fn polyline(points: [Point]) -> Text {

@@ -1,6 +1,5 @@
 import random { Rng }
-
-fn at(x: F64, y: F64) -> Point { Point { x, y } }
+import ./geometry { at }
 
 const origin = at(0.0, 0.0)
 const east = Plane.past(origin, at(1.0, 0.0))
