@@ -1,5 +1,4 @@
 // Checks the verdicts on cranes with jibs against the plain model, which works one place at a time.
-import json
 import random { Rng }
 import ./airfield { Airfield, Finding, Obstacle }
 import ./form { Form }
@@ -7,23 +6,13 @@ import ./geometry { Point }
 import ./measures { Bearing, Length, float }
 import ./model
 import ./reading
-import ./samples
+import ./samples { Site }
 import ./swings { Jib, Swing }
 
-data Site { written: Form, field: Airfield }
-
-fn random_site(edit rng: Rng, cranes: Size) -> Site {
-  source = samples.with_cranes(edit rng, cranes)
-  Site {
-    written: json.decode<Form>(source) catch e { panic("{e}") },
-    field: reading.read_airfield(source) catch e { panic("{e.message}") },
-  }
-}
-
 // No surface that the model has over this place is missed, or taken to be higher than it is there.
-fn Site.check_place(self, levels: [measures.Level?], x: F64, y: F64) {
-  for index, surface in @written.surfaces {
-    elevation = model.elevation(@written, surface, x, y) else continue
+fn check_place(written: Form, levels: [measures.Level?], x: F64, y: F64) {
+  for index, surface in written.surfaces {
+    elevation = model.elevation(written, surface, x, y) else continue
     expect levels[index] is some(level) and F64(level) <= elevation * 1e6 + 0.51
   }
 }
@@ -31,14 +20,14 @@ fn Site.check_place(self, levels: [measures.Level?], x: F64, y: F64) {
 test "no surface is lower anywhere in a swing than the level that it's judged by" (seed: u32) {
   set_time_limit(120s)
   var rng = random.new(seed)
-  site = random_site(edit rng, 4)
+  site = Site(samples.with_cranes(edit rng, 4))
   for index, crane in site.written.obstacles {
     jib = crane.jib else panic("it has a jib")
     levels = site.field.levels_over(site.field.obstacles[index])
     for turned in [0.0, 1.0] + List.filled_by(16, _ => rng.float()) {
       for out in [rng.float(), 1.0] {
         (x, y) = model.under_jib(crane, jib, turned, out)
-        site.check_place(levels, x, y)
+        check_place(site.written, levels, x, y)
       }
     }
   }
@@ -49,7 +38,7 @@ test "no surface is lower anywhere in a swing than the level that it's judged by
 test "a swing that only just takes in a place meets every surface there" (seed: u32) {
   set_time_limit(120s)
   var rng = random.new(seed)
-  site = random_site(edit rng, 30)
+  site = Site(samples.with_cranes(edit rng, 30))
   for target in site.written.obstacles {
     away = Point { x: F64(rng.between(-4, 4)), y: F64(rng.between(-4, 4)) }.times(30.0)
     bearing = away.x.atan2(away.y).to_degrees() * 1000.0 + 360_000.0
@@ -67,13 +56,13 @@ test "a swing that only just takes in a place meets every surface there" (seed: 
     place = Point { x: float(target.x), y: float(target.y) }
     mast = place.minus(site.field.origin).minus(away)
     crane = Obstacle { name: "Crane", place: mast, ground: 0, height: 0, jib }
-    site.check_place(site.field.levels_over(crane), place.x, place.y)
+    check_place(site.written, site.field.levels_over(crane), place.x, place.y)
   }
 }
 
 test "each level that a crane is judged by is the model's, at a place in its swing" (seed: u32) {
   var rng = random.new(seed)
-  site = random_site(edit rng, 10)
+  site = Site(samples.with_cranes(edit rng, 10))
   for number, crane in site.written.obstacles {
     jib = crane.jib else panic("it has a jib")
     obstacle = site.field.obstacles[number]
@@ -105,7 +94,7 @@ fn grown(jib: Jib, edit rng: Rng) -> List<Jib> {
 
 test "a longer jib or a wider swing never allows more height" (seed: u32) {
   var rng = random.new(seed)
-  field = random_site(edit rng, 20).field
+  field = samples.read(samples.with_cranes(edit rng, 20))
   for crane in field.obstacles {
     limit = field.verdict(crane).limit() else continue
     for jib in grown(crane.jib else panic("it has a jib"), edit rng) {
@@ -121,7 +110,7 @@ test "the stated excess and the stated reach each make a crane fit, and no longe
   seed: u32,
 ) {
   var rng = random.new(seed)
-  field = random_site(edit rng, 20).field
+  field = samples.read(samples.with_cranes(edit rng, 20))
   for Finding { obstacle, verdict, fitting_reach } in field.findings() {
     jib = obstacle.jib else panic("it has a jib")
     is_mast_too_tall = is_too_tall(field, Obstacle { ..obstacle, jib: none })

@@ -123,7 +123,7 @@ fn lowest_piece(pieces: [List<Facet>], place: Point) -> Size? {
 
 // Every edge of a cell that leads to another surface, or to none, has a border.
 fn check_every_edge(source: Str) {
-  field = reading.read_airfield(source) catch e { panic("{e.message}") }
+  field = samples.read(source)
   pieces = airfield.flat_pieces(field.surfaces)
   found = envelope(field.surfaces, frame.overview(field).ground)
   for cell in found.cells {
@@ -146,16 +146,7 @@ test "no border is missing from any airfield" (seed: u32) {
 test "no border is missing where it passes through the tip of a cone" (seed: u32) {
   set_time_limit(120s)
   var rng = random.new(seed)
-  check_every_edge("""
-    \{"name": "Fan", "unit": "metres", "runways": [
-      \{"name": "R", "ends": [\{"name": "A", "x": 0, "y": 0, "elevation": 100},
-        \{"name": "B", "x": {rng.between(800, 2000)}, "y": {rng.between(-900, 900)}, "elevation": 100}]}],
-     "surfaces": [
-      \{"kind": "strip", "name": "Strip", "runway": "R", "width": 300, "beyond_ends": 60},
-      \{"kind": "shelf", "name": "Shelf", "runways": ["R"], "beyond_ends": 60, "radius": 0,
-        "elevation": 145},
-      \{"kind": "cone", "name": "Cone", "around": "Shelf", "slope": "5%", "width": 1000}]}
-    """)
+  check_every_edge(samples.fan_field(rng.between(800, 2000), rng.between(-900, 900)))
 }
 
 test "cones around the same centres are named as the report names them" (seed: u32) {

@@ -60,7 +60,7 @@ fn clashes(texts: [Mark]) -> List<(Text, Text)> {
 // Each view has its name, its ground and any allowed height. All of its words are apart, and
 // within the view.
 fn check_words(source: Str, units: Units) {
-  field = reading.read_airfield(source) catch e { panic("{e.message}") }
+  field = samples.read(source)
   findings = field.findings()
   views = printout.read(sheet.draw(field, findings, 1_000_000, units)).around_each("rect.earth")
   expect views.size == findings.size

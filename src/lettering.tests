@@ -26,13 +26,8 @@ test "the example's maps show each surface's letter, and each obstacle once" {
 }
 
 test "a level part keeps its elevation when obstacles crowd its middle" {
-  var cranes = ""
-  for index in 0..9 {
-    cranes += "\{\"name\": \"{index}\", \"x\": {440_000 + index * 800}, \"y\": {5_621_900 + index * 150},"
-    cranes += " \"ground\": 0, \"height\": 1},"
-  }
-
-  field = reading.read_airfield(marlow.replace(`"obstacles": [`, `"obstacles": [` + cranes))
+  cranes = List.filled_by(9, index => (440_000 + index * 800, 5_621_900 + index * 150, 1))
+  field = reading.read_airfield(samples.marlow_with_cranes(cranes))
   map = plan.survey(field, frame.overview(field), none)
   drawn: Html = "{label(map, field, field.findings(), none)}"
   expect drawn.text().contains(">D · level at 254<")

@@ -4,7 +4,7 @@ import server/scenarios {
   CommandResult, check_all_or_nothing, main_host, read_file, run_command, start_command, write_file,
 }
 import ./measures { Amount }
-import ./samples { level_field, marlow, rising_field, usual_surfaces }
+import ./samples { level_field, marlow, rising_field, shelf_at, usual_surfaces }
 
 fn with_tool(scene: fn()) {
   scenarios.run(main, autostart: false, files: [("marlow.json", marlow)], scene)
@@ -459,13 +459,6 @@ test "--both-units keeps a sign, and has no bracket for a mast alone" with scena
     3. At the limit: too tall by 14 m (46 ft). It stands 37 m with a jib of 70 m, and Sides allows 23 m (75 ft). Only the mast would fit.
     3 obstacles: 0 clear, 3 too tall, 0 outside
     """)
-}
-
-fn shelf_at(elevation: Int) -> Text {
-  """
-    \{"kind": "shelf", "name": "Shelf", "runways": ["09/27"], "radius": 4000,
-      "elevation": {elevation}}
-    """
 }
 
 test "metres that are a whole number of feet aren't rounded" with scenarios {

@@ -1,14 +1,12 @@
 // Measures the maps on a finished sheet by their own grid, and compares what a reader would find
 // there with the file and the plain model.
-import json
 import random { Rng }
 import ./form { Form }
 import ./geometry { Point }
 import ./measures { Coordinate, float }
 import ./model { Roof }
 import ./printout { Mark, Panel, Ruler, blur, number }
-import ./reading
-import ./samples { level_field, marlow, usual_surfaces }
+import ./samples { Site, level_field, marlow, marlow_with_cranes, usual_surfaces }
 import ./sheet
 import ./verdicts { Verdict }
 
@@ -46,8 +44,7 @@ fn Chart.borders(self) -> List<Mark> { [@panel.only("path.border"), @panel.only(
 data Drawn { written: Form, sheet: Panel, charts: List<Chart>, verdicts: List<Verdict> }
 
 fn Drawn.new(source: Str, interval: Int? = none) -> Drawn {
-  field = reading.read_airfield(source) catch e { panic("{e.message}") }
-  written = json.decode<Form>(source) catch e { panic("{e}") }
+  Site { written, field } = Site(source)
   whole = printout.read(sheet.draw(field, field.findings(), interval))
   Drawn {
     written,
@@ -55,10 +52,6 @@ fn Drawn.new(source: Str, interval: Int? = none) -> Drawn {
     charts: whole.around_each("path.runway").map(map => Chart(map)),
     verdicts: field.findings().map(finding => finding.verdict),
   }
-}
-
-fn Drawn.unit(self) -> Str {
-  if @written.unit == :feet { "ft" } else { "m" }
 }
 
 // What the model has over a spot on a chart.
@@ -117,7 +110,7 @@ fn Drawn.check_scale(self, chart: Chart) {
   bar = chart.panel.only("path.rule")
   (length, unit) = chart.panel.after(bar).words.cut(' ')
   expect bar.box().size().x.is_near(number(length) * chart.east.scale, blur)
-  expect unit == @unit()
+  expect unit == model.unit_symbol(@written)
 }
 
 // The grid puts each runway's ends at the file's coordinates, and an end's name is at that end.
@@ -345,7 +338,8 @@ fn Drawn.check_level_is_outlined(self, chart: Chart, spot: Point) {
 // The spacing of the contours, as the note below the map gives it.
 fn Drawn.interval(self, chart: Chart) -> F64 {
   note = chart.panel.only("text.note").words
-  number(printout.between(note, "Contours every ", " {@unit()}. ") else panic("{note} is wrong"))
+  unit = model.unit_symbol(@written)
+  number(printout.between(note, "Contours every ", " {unit}. ") else panic("{note} is wrong"))
 }
 
 // A label stands on a contour, and gives the model's elevation there. Every contour, labelled or
@@ -550,18 +544,8 @@ test "every level area's elevation is given, whatever its size" (seed: u32) {
   drawn.check(seed)
 }
 
-// The strip's end passes right through the point from which the cone's pieces spread.
 test "a border through a point where many pieces meet is drawn whole" {
-  whole = Drawn("""
-    \{"name": "Fan", "unit": "metres", "runways": [
-      \{"name": "R", "ends": [\{"name": "07", "x": 0, "y": 0, "elevation": 100},
-        \{"name": "25", "x": 1900, "y": 700, "elevation": 100}]}],
-     "surfaces": [
-      \{"kind": "strip", "name": "Strip", "runway": "R", "width": 300, "beyond_ends": 60},
-      \{"kind": "shelf", "name": "Shelf", "runways": ["R"], "beyond_ends": 60, "radius": 0,
-        "elevation": 145},
-      \{"kind": "cone", "name": "Cone", "around": "Shelf", "slope": "5%", "width": 1000}]}
-    """).charts[0]
+  whole = Drawn(samples.fan_field(1900, 700)).charts[0]
 
   // These are on the strip's end, 70 to either side of the centre line.
   for spot in [whole.to_paper(-80.5, 44.942), whole.to_paper(-32.101, -86.426)] {
@@ -579,16 +563,6 @@ test "a shelf and a cone that only ever tie govern no area" {
   expect drawn.sheet.legend().filter(entry => not entry.governs).map(entry => entry.name)
     == ["Inner 08/26", "Conical 08/26"]
   drawn.check()
-}
-
-// The example, with these obstacles first.
-fn marlow_with_cranes(cranes: [(Int, Int, Int)]) -> Text {
-  var listed = ""
-  for index, (x, y, height) in cranes {
-    listed += "\{\"name\": \"Crane {index}\", \"x\": {x}, \"y\": {y}, \"ground\": 88, \"height\": {height}},"
-  }
-
-  marlow.replace(`"obstacles": [`, `"obstacles": [` + listed)
 }
 
 test "a clear crane's dot doesn't hide one that's too tall in the same place" {

@@ -14,6 +14,10 @@ fn place_of(end: form.End) -> Place { Place { x: number(end.x), y: number(end.y)
 fn bearing(from: Place, to: Place) -> F64 { (to.y - from.y).atan2(to.x - from.x) }
 fn gap(from: Place, to: Place) -> F64 { (to.x - from.x).hypot(to.y - from.y) }
 
+pub fn unit_symbol(written: Form) -> Str {
+  if written.unit == :feet { "ft" } else { "m" }
+}
+
 // The elevation of a strip or a ramp abreast of a place, and how far the place is beyond its side.
 fn abreast(written: Form, surface: form.Surface, place: Place) -> (F64, F64)? {
   for runway in written.runways {

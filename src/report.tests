@@ -1,10 +1,9 @@
-import json
 import random
 import ./form { Form }
 import ./model
 import ./printout
 import ./reading
-import ./samples
+import ./samples { Site }
 
 // A figure in the other unit. None of the model's is within a billionth of a whole number unless
 // it's exactly that, so rounding to nine places drops only floating-point error.
@@ -20,7 +19,7 @@ fn bracket(written: Form, units: Units, figure: F64) -> Text {
 
 // The report that the plain model gives, straight from the file.
 fn modelled(written: Form, units: Units) -> Text {
-  unit = if written.unit == :feet { "ft" } else { "m" }
+  unit = model.unit_symbol(written)
   var expected = "", clear = 0, too_tall = 0, outside = 0
   for index, obstacle in written.obstacles {
     expected.add("{index + 1}. {obstacle.name}: ")
@@ -59,10 +58,9 @@ fn modelled(written: Form, units: Units) -> Text {
 test "the whole report agrees with a plain model of the file" (seed: u32) {
   var rng = random.new(seed)
   count = [0, 1, 40, 40][rng.below(4)]
-  source = samples.with_obstacles(edit rng, count)
-  field = reading.read_airfield(source)
+  Site { written, field } = Site(samples.with_obstacles(edit rng, count))
   for units in Units.all {
-    expect report(field, field.findings(), units) == modelled(json.decode<Form>(source), units)
+    expect report(field, field.findings(), units) == modelled(written, units)
   }
 }
 

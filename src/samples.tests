@@ -1,7 +1,33 @@
 // Airfields for the tests of several modules.
+import json
 import random { Rng }
+import ./airfield { Airfield }
+import ./form { Form }
+import ./reading
+
+// For a file that has no mistake in it.
+pub fn read(source: Str) -> Airfield {
+  reading.read_airfield(source) catch e { panic("{e.message}") }
+}
+
+// One file, as the model takes it and as the program does.
+pub data Site { written: Form, field: Airfield }
+
+pub fn Site.new(source: Str) -> Site {
+  Site { written: json.decode<Form>(source) catch e { panic("{e}") }, field: read(source) }
+}
 
 pub const marlow: Str = embed "../examples/marlow.json"
+
+// The example, with these obstacles first. Each is an x, a y and a height.
+pub fn marlow_with_cranes(cranes: [(Int, Int, Int)]) -> Text {
+  var listed = ""
+  for index, (x, y, height) in cranes {
+    listed += "\{\"name\": \"Crane {index}\", \"x\": {x}, \"y\": {y}, \"ground\": 88, \"height\": {height}},"
+  }
+
+  marlow.replace(`"obstacles": [`, `"obstacles": [` + listed)
+}
 
 // The file of an airfield with up to three runways and every kind of surface. Its numbers are
 // coarse, so that edges often coincide and surfaces often tie.
@@ -83,8 +109,8 @@ pub fn with_obstacles(edit rng: Rng, count: Size) -> Text {
       """)
   }
 
-  airfield = random_airfield(edit rng).replace("metres", pick(edit rng, ["metres", "feet"]))
-  airfield.replace(`"surfaces":`, "\"obstacles\": [{obstacles.join(", ")}], \"surfaces\":")
+  source = random_airfield(edit rng).replace("metres", pick(edit rng, ["metres", "feet"]))
+  source.replace(`"surfaces":`, "\"obstacles\": [{obstacles.join(", ")}], \"surfaces\":")
 }
 
 // The same, with a jib on every obstacle. Round reaches and bearings often just touch an edge.
@@ -134,3 +160,25 @@ pub const usual_surfaces = """
   \{"kind": "shelf", "name": "Shelf", "runways": ["09/27"], "radius": 4000, "elevation": 145},
   \{"kind": "cone", "name": "Cone", "around": "Shelf", "slope": "5%", "top": 245}
   """
+
+pub fn shelf_at(elevation: Int) -> Text {
+  """
+    \{"kind": "shelf", "name": "Shelf", "runways": ["09/27"], "radius": 4000,
+      "elevation": {elevation}}
+    """
+}
+
+// A runway from the origin to (x, y). Its strip's ends pass right through the points from which a
+// cone's pieces spread.
+pub fn fan_field(x: Int, y: Int) -> Text {
+  """
+    \{"name": "Fan", "unit": "metres", "runways": [
+      \{"name": "R", "ends": [\{"name": "07", "x": 0, "y": 0, "elevation": 100},
+        \{"name": "25", "x": {x}, "y": {y}, "elevation": 100}]}],
+     "surfaces": [
+      \{"kind": "strip", "name": "Strip", "runway": "R", "width": 300, "beyond_ends": 60},
+      \{"kind": "shelf", "name": "Shelf", "runways": ["R"], "beyond_ends": 60, "radius": 0,
+        "elevation": 145},
+      \{"kind": "cone", "name": "Cone", "around": "Shelf", "slope": "5%", "width": 1000}]}
+    """
+}

@@ -2,7 +2,7 @@
 import random { Rng }
 import ./airfield { Airfield }
 import ./measures { Amount }
-import ./reading
+import ./samples
 import ./section
 
 fn thousandths(count: Int) -> Amount { Amount.units(count) }
@@ -35,7 +35,7 @@ fn tied_field(edit rng: Rng) -> Airfield {
       """
   })
 
-  reading.read_airfield("""
+  samples.read("""
     \{"name": "Ties", "unit": "metres", "runways": [
       \{"name": "Origin", "ends": [\{"name": "C", "x": {-start - 9000}, "y": {-start}, "elevation": 0},
         \{"name": "D", "x": {-start - 8000}, "y": {-start}, "elevation": 0}]},
@@ -45,9 +45,7 @@ fn tied_field(edit rng: Rng) -> Airfield {
      "surfaces": [{surfaces.join(", ")},
       \{"kind": "shelf", "name": "Shelf", "runways": ["R"], "radius": 60, "elevation": {elevation}}],
      "obstacles": [{obstacles.join(", ")}]}
-    """) catch e {
-    panic("{e.message}")
-  }
+    """)
 }
 
 test "the first of equal surfaces is named, and allows no more than any of them alone" (seed: u32) {

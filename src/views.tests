@@ -1,6 +1,5 @@
 // Measures the side views on a finished sheet by their own axes, and compares what a reader would
 // find there with the file, the report and the plain model.
-import json
 import random { Rng }
 import ./figures { Units }
 import ./form { Form, Obstacle }
@@ -10,7 +9,7 @@ import ./model { Roof }
 import ./printout { Entry, Panel, Ruler, between, blur, number }
 import ./reading
 import ./report
-import ./samples { level_field, marlow, usual_surfaces }
+import ./samples { Site, level_field, marlow, usual_surfaces }
 import ./sheet
 import ./side_view
 
@@ -30,8 +29,7 @@ data View {
 
 fn check_views(source: Str, seed: u32 = 0, units: Units = :own) {
   var rng = random.new(seed)
-  field = reading.read_airfield(source) catch e { panic("{e.message}") }
-  written = json.decode<Form>(source) catch e { panic("{e}") }
+  Site { written, field } = Site(source)
   findings = field.findings()
   lines = report.report(field, findings, units).lines().map(line => copy line)
   whole = printout.read(sheet.draw(field, findings, 1000, units))
@@ -103,14 +101,11 @@ fn View.runway(self) -> Segment {
 // The direction and the distance from the mast that the caption gives, if the view follows a jib.
 fn View.cut(self) -> (Point, F64)? {
   words = (try @panel.all("text.axis").first_where(mark => mark.words.contains("bearing"))).words
-  distance = between(words, "The limit is set ", " {@unit()} from the mast, ") else panic("{words}")
+  unit = model.unit_symbol(@written)
+  distance = between(words, "The limit is set ", " {unit} from the mast, ") else panic("{words}")
   bearing = number(between(words, "on a bearing of ", " degrees.") else panic("{words}"))
   expect 0.0 <= bearing < 360.0
   (Point { x: bearing.to_radians().sin(), y: bearing.to_radians().cos() }, number(distance))
-}
-
-fn View.unit(self) -> Str {
-  if @written.unit == :feet { "ft" } else { "m" }
 }
 
 // The place on the ground that an x on the paper stands for.
@@ -213,9 +208,10 @@ fn View.check_limit(self) {
     return
   }
 
-  other = between(@line, " allows {allowed} {@unit()} (", ")").map(words => " ({words})")
+  unit = model.unit_symbol(@written)
+  other = between(@line, " allows {allowed} {unit} (", ")").map(words => " ({words})")
   expect (other is not none) == (@units == :both)
-  expect stated == ["{allowed} {@unit()}{other else ""} allowed"]
+  expect stated == ["{allowed} {unit}{other else ""} allowed"]
   bar = @panel.only("path.rule").place().y
   expect bar.is_near(@up.to_pixel(float(@obstacle.ground) + F64(allowed)), blur)
 
@@ -404,7 +400,7 @@ fn crane_at(x: Int, y: Int, jib: Str) -> Text {
 
 fn limit_caption(source: Str) -> Text? {
   check_views(source)
-  field = reading.read_airfield(source) catch e { panic("{e.message}") }
+  field = samples.read(source)
   between(sheet.draw(field, field.findings(), 1000), "The limit is set ", "<")
 }
 
@@ -502,11 +498,7 @@ test "the mark in both units stays within its view, however long its figures" {
     (-100_000, 100_000, "-200000 m (-656168 ft) allowed", 172.1),
   )
 
-  shelf = """
-    \{"kind": "shelf", "name": "Shelf", "runways": ["09/27"], "radius": 4000,
-      "elevation": {elevation}}
-    """
-  field = reading.read_airfield(level_field(shelf, """
+  field = reading.read_airfield(level_field(samples.shelf_at(elevation), """
     \{"name": "Mast", "x": 1000, "y": 2000, "ground": {ground}, "height": 30}
     """))
   drawing = sheet.draw(field, field.findings(), 1000, :both)
