@@ -1,29 +1,6 @@
-import file_details
-import random
-import server/scenarios {
-  CommandResult, check_all_or_nothing, main_host, read_file, run_command, start_command, write_file,
-}
-import ./measures { Amount }
+import server/scenarios { CommandResult, read_file, run_command, start_command, write_file }
+import ./command { check_report, marlow_report, refused, with_tool }
 import ./samples { level_field, marlow, rising_field, shelf_at, usual_surfaces }
-
-fn with_tool(scene: fn()) {
-  scenarios.run(main, autostart: false, files: [("marlow.json", marlow)], scene)
-}
-
-fn refused(message: Str) -> CommandResult {
-  CommandResult { exit_code: 2, stderr: "heightmap: {message}\n" }
-}
-
-const marlow_report = """
-  1. Depot tower crane: too tall by 11 m. It stands 38 m, and Approach 26 allows 27 m.
-  2. Hangar mobile crane: too tall by 1 m. It stands 24 m with a jib of 40 m, and Transitional 08/26 allows 23 m. A jib of up to 34 m would fit.
-  3. Hospital crane: clear. It stands 57 m, and Inner horizontal allows 57 m.
-  4. Ridge radio mast: too tall by 15.5 m. It stands 60.5 m, and Conical allows 45 m.
-  5. Harbour crane: clear. It stands 85 m, and Approach 08 allows 182 m.
-  6. Wind farm mast: outside all the supplied surfaces. It stands 120 m.
-  6 obstacles: 2 clear, 3 too tall, 1 outside
-
-  """
 
 test "each obstacle has one line" with scenarios {
   with_tool(() => {
@@ -57,204 +34,12 @@ test "a file that's missing or mistaken gets no report" with scenarios {
   })
 }
 
-test "--out saves the map, and the report is still printed" with scenarios {
-  with_tool(() => {
-    expect run_command("marlow.json --out map.svg --interval 50")
-      == CommandResult { stdout: marlow_report }
-    drawing = read_file("map.svg") else panic("it wasn't saved")
-    expect drawing.starts_with("<svg") and drawing.ends_with("</svg>\n")
-    expect drawing.count("Contours every 50 m") == 2
-    expect drawing.count("Elevation against distance") == 6
-    expect drawing.count(">Wind farm mast</text>") == 1
-    expect drawing.contains("<title>Take-off 08</title>")
-  })
-}
-
-test "the map never replaces the airfield's file" with scenarios {
-  with_tool(() => {
-    expect run_command("marlow.json --out ./marlow.json")
-      == refused(`--out names the airfield's own file, "./marlow.json"`)
-    expect read_file("marlow.json") == marlow
-  })
-}
-
-fn not_a_sheet(file: Str) -> CommandResult {
-  refused("--out won't replace \"{file}\", which is neither empty nor a sheet")
-}
-
-test "the map never replaces another airfield's file" with scenarios {
-  mast = `{"name": "Mast", "x": 900, "y": -2000, "ground": 110, "height": 40}`
-  with_tool(() => {
-    write_file("b.json", rising_field(shelf_at(145), mast))
-    expect run_command("marlow.json --out b.json") == not_a_sheet("b.json")
-    expect run_command("b.json").stdout.lines() == [
-      "1. Mast: too tall by 5 m. It stands 40 m, and Shelf allows 35 m.",
-      "1 obstacle: 0 clear, 1 too tall, 0 outside",
-    ]
-  })
-}
-
-test "the map never replaces a file that can't be read" with scenarios {
-  contents = each(marlow, "", "<svg/>")
-  with_tool(() => {
-    write_file("locked", contents)
-    main_host().edit_disk(disk => {
-      with Fs, Disk, FileInfo, FileControl = edit disk { file_details.chmod("locked", 0o200) }
-    })
-
-    expect run_command("marlow.json --out locked")
-      == refused(`--out won't replace a file that can't be read: "locked": access is denied`)
-    expect read_file("locked") == contents
-  })
-}
-
-test "a file is replaced only if it's empty or begins as a sheet does" with scenarios {
-  (contents, is_replaced) = each(
-    ("", true),
-    ("<svg", true),
-    (`<svg xmlns="http://www.w3.org/2000/svg" width="1260" height="900"></svg>`, true),
-    ("<sv", false),
-    ("\n", false),
-    (" <svg/>", false),
-    ("<SVG/>", false),
-    (`<?xml version="1.0"?><svg/>`, false),
-  )
-
-  with_tool(() => {
-    write_file("map.svg", contents)
-    result = run_command("marlow.json --out map.svg")
-    if is_replaced {
-      expect result == CommandResult { stdout: marlow_report }
-      expect read_file("map.svg") is some(drawing) and drawing.contains("Marlow")
-    } else {
-      expect result == not_a_sheet("map.svg") and read_file("map.svg") == contents
-    }
-  })
-}
-
-test "a map is saved whole or not at all" with scenarios {
-  set_time_limit(120s)
-  with_tool(() => {
-    (surfaces, _) = marlow.cut_text(`{"kind": "strip", "name": "Strip 14/32"`)
-    write_file("small.json", surfaces.trim_end().trim_suffix(",") + "]}")
-    write_file("map.svg", "<svg>the old map</svg>")
-    check_all_or_nothing("small.json --out map.svg")
-  })
-}
-
-test "an interval that isn't a positive whole number is refused" with scenarios {
-  with_tool(() => {
-    result = run_command("marlow.json --out map.svg --interval {each("0", "-5", "2.5")}")
-    expect result.exit_code == 2 and result.stdout == "" and read_file("map.svg") is none
-  })
-}
-
-fn too_fine(interval: Int, smallest: Int) -> CommandResult {
-  refused(
-    "--interval {interval} is too fine: a map's highest limit would be more than 2,000 intervals above its lowest. The smallest that's accepted is {smallest}"
-  )
-}
-
-const cliff = """
-  \{"kind": "ramp", "name": "R", "end": "27", "width": 1000000,
-    "sections": [\{"length": 1000000, "slope": "1000%"}]}
-  """
-
-test "an interval that's too fine is refused, with the smallest that isn't" with scenarios {
-  (source, smallest) =
-    each((rising_field(cliff, ""), 5000), (marlow.replace(`"top": 245`, `"top": 24500`), 13))
-
-  with_tool(() => {
-    write_file("field.json", source)
-    write_file("map.svg", "<svg/>")
-    expect run_command("field.json --out map.svg --interval 1") == too_fine(1, smallest)
-    expect read_file("map.svg") == "<svg/>"
-  })
-}
-
-// The map's limits span `relief` by the file's figures, which is on or beside a boundary.
-test "an interval is accepted exactly when the map rises by at most 2,000 of them" (seed: u32)
-    with scenarios {
-  set_time_limit(120s)
-  var rng = random.new(seed)
-  relief = Amount.units(rng.between(1, 40) * 2_000_000 + rng.between(-1, 1))
-  foot = Amount.units(rng.between(-9_000_000, 9_000_000))
-  surfaces = if rng.below(2) == 0 {
-    """
-      \{"kind": "ramp", "name": "Ramp", "end": "27", "width": 300, "elevation": {foot},
-        "sections": [\{"length": {relief * 5}, "slope": "20%"}]}
-      """
-  } else {
-    """
-      \{"kind": "ramp", "name": "Ramp", "end": "27", "width": 300, "elevation": {foot},
-        "sections": [\{"length": 900, "slope": "3.33%"}]},
-      \{"kind": "sides", "name": "Sides", "of": ["Ramp"], "slope": "1 in 7", "top": {foot + relief}}
-      """
-  }
-
-  far_end = "\"x\": {rng.between(500, 3000)}, \"y\": {rng.between(-3000, 3000)}"
-  smallest = relief.units.ceil_div(2_000_000)
-  with_tool(() => {
-    write_file("field.json", level_field(surfaces, "").replace(`"x": 2000, "y": 0`, far_end))
-    if smallest > 1 {
-      expect run_command("field.json --out map.svg --interval {smallest - 1}")
-        == too_fine(smallest - 1, smallest)
-      expect read_file("map.svg") is none
-    }
-
-    expect run_command("field.json --out map.svg --interval {smallest}").exit_code == 0
-  })
-}
-
-test "no interval is refused without both --out and --interval" with scenarios {
-  crane = `{"name": "Crane", "x": 2200.435, "y": 10, "ground": 100, "height": 30}`
-  expected = """
-    1. Crane: clear. It stands 30 m, and R allows 4008 m.
-    1 obstacle: 1 clear, 0 too tall, 0 outside
-    """
-  check_report(
-    rising_field(cliff, crane),
-    expected,
-    "field.json {each("--interval 1", "--out map.svg")}",
-  )
-}
-
-test "a map that rises by just under 2,000 intervals is drawn" with scenarios {
-  ramp = """
-    \{"kind": "ramp", "name": "Approach", "end": "27", "offset": 60, "width": 1000,
-      "sections": [\{"length": 49975, "slope": "4%"}]}
-    """
-  mast = `{"name": "Mast", "x": 11860, "y": 0, "ground": 304, "height": 210}`
-  expected = """
-    1. Mast: too tall by 10 ft. It stands 210 ft, and Approach allows 200 ft.
-    1 obstacle: 0 clear, 1 too tall, 0 outside
-    """
-  source = rising_field(ramp, mast).replace("metres", "feet")
-  check_report(source, expected, "field.json --out map.svg --interval 1")
-}
-
 test "a report that can't be printed is a failure" with scenarios {
   with_tool(() => {
     tool = start_command("marlow.json")
     tool.close_output()
     expect tool.wait_for_exit(10s) == 3
     expect tool.stderr().starts_with("heightmap: the report is incomplete: ")
-  })
-}
-
-test "a map that can't be saved is a failure" with scenarios {
-  with_tool(() => {
-    expect run_command("marlow.json --out none/map.svg") == CommandResult {
-      exit_code: 3,
-      stderr: "heightmap: \"none/map.svg\": no such file or folder\n",
-    }
-  })
-}
-
-fn check_report(source: Str, expected: Str, command: Str = "field.json --out map.svg") {
-  with_tool(() => {
-    write_file("field.json", source)
-    expect run_command(command) == CommandResult { stdout: "{expected}\n" }
   })
 }
 
@@ -393,12 +178,12 @@ test "a jib with one bearing, or two that point the same way, gets no report" wi
 
 // The option works with or without a map.
 fn check_both_units(source: Str, expected: Str) {
-  command = each(
+  arguments = each(
     "--both-units field.json",
     "field.json --both-units",
     "field.json --both-units --out map.svg",
   )
-  check_report(source, expected, command)
+  check_report(source, expected, arguments)
 }
 
 const quay = """
