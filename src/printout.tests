@@ -105,23 +105,6 @@ pub fn between(text: Str, start: Str, end: Str) -> Text? {
   copy (try text.cut_text(start).1).cut_text(end).0
 }
 
-// Takes out each bracket such as " (98 ft)".
-pub fn without_conversions(text: Str) -> Text {
-  parts = text.split_text(" (").list()
-  var kept = copy parts[0]
-  for part in parts[1..] {
-    (inside, after) = part.cut(')')
-    (figure, unit) = inside.cut(' ')
-    if figure.to_int() is not none and (unit == "m" or unit == "ft") and after is some(rest) {
-      kept.add(rest)
-    } else {
-      kept.add(" ({part}")
-    }
-  }
-
-  kept
-}
-
 pub fn number(text: Str) -> F64 {
   text.replace(",", "").to_float() else panic("{text} should be a number")
 }

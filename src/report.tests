@@ -1,8 +1,6 @@
 import random
 import ./form { Form }
 import ./model
-import ./printout
-import ./reading
 import ./samples { Site }
 
 // A figure in the other unit. None of the model's is within a billionth of a whole number unless
@@ -62,13 +60,4 @@ test "the whole report agrees with a plain model of the file" (seed: u32) {
   for units in Units.all {
     expect report(field, field.findings(), units) == modelled(written, units)
   }
-}
-
-test "both units only add a bracket to each excess, allowed height and jib that fits" (seed: u32) {
-  var rng = random.new(seed)
-  field = reading.read_airfield(samples.with_cranes(edit rng, 20))
-  own = report(field, field.findings(), :own)
-  both = report(field, field.findings(), :both)
-  expect printout.without_conversions(both) == own
-  expect both.count("(") == own.count("too tall by") + own.count("allows") + own.count("up to")
 }

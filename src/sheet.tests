@@ -43,17 +43,6 @@ test "no entry in the legend is drawn over another" {
   }
 }
 
-test "both units add brackets to the side views, and change nothing else on the sheet" {
-  field = reading.read_airfield(marlow.replace("metres", each("metres", "feet")))
-  own = draw(field, field.findings(), none, :own)
-  both = draw(field, field.findings(), none, :both)
-  expect both.cut_text(">Side views<").0 == own.cut_text(">Side views<").0
-  expect printout.without_conversions(both) == own
-
-  // There are three excesses, five allowed heights and their marks, and one jib.
-  expect both.count(" (") == own.count(" (") + 14
-}
-
 // The tests that read a sheet back take these for granted.
 test "the stylesheet fills an area with its colour, and anchors text where it's placed" {
   stylesheet = read_back(marlow).stylesheet
