@@ -1,10 +1,4 @@
-import ./samples { marlow }
-
-// Why the example is refused once `old_text` has been replaced.
-fn refusal(old_text: Str, new_text: Str) -> Text {
-  _ = json.decode_strict<Form>(marlow.replace(old_text, new_text)) catch e { return "{e}" }
-  "accepted"
-}
+import ./samples { marlow, refusal }
 
 test "the example is read" {
   form = json.decode_strict<Form>(marlow)

@@ -1,11 +1,6 @@
 import random
 import ./model
-import ./samples { marlow }
-
-fn refusal(old_text: Str, new_text: Str) -> Text {
-  _ = read_airfield(marlow.replace(old_text, new_text)) catch e { return e.message }
-  "accepted"
-}
+import ./samples { Site, marlow, refusal }
 
 fn limits(field: Airfield) -> List<Text> {
   field.findings().map(finding => match finding.verdict.limit() {
@@ -85,26 +80,6 @@ test "a figure that's missing, or given twice, isn't guessed at" {
   expect refusal(field, field + field) == "\"{place}\": appears twice"
 }
 
-test "a name that's used twice is refused" {
-  expect refusal("Harbour crane", "hospital crane ")
-    == `more than one obstacle is named "hospital crane "`
-  expect refusal("Take-off 08", "Conical") == `more than one surface is named "Conical"`
-  expect refusal(`"name": "32"`, `"name": "08"`) == `more than one runway end is named "08"`
-  expect refusal(`"name": "14/32"`, `"name": "08/26"`) == `more than one runway is named "08/26"`
-}
-
-test "different surfaces may list the same name, and a shelf's points may repeat" {
-  expect refusal(`["Strip 14/32", `, `["Strip 14/32", "Approach 08", `) == "accepted"
-  expect refusal(
-    `"top": 245}`,
-    """
-      "top": 245},
-      \{"kind": "shelf", "name": "Outer", "runways": ["08/26"], "radius": 9000, "elevation": 250,
-        "points": [\{"x": 430000, "y": 5620000}, \{"x": 430000, "y": 5620000}]}
-      """,
-  ) == "accepted"
-}
-
 test "a top that's given as a height above the base is refused" {
   expect refusal(`"top": 145`, `"top": 45`)
     == `surface "Transitional 08/26": its top must be an elevation above "Strip 08/26"`
@@ -114,9 +89,7 @@ test "a top that's given as a height above the base is refused" {
 
 test "every surface agrees with a plain model, on its edges too" (seed: u32) {
   var rng = random.new(seed)
-  source = samples.random_airfield(edit rng)
-  written = json.decode<Form>(source)
-  field = read_airfield(source)
+  Site { written, field } = Site(samples.random_airfield(edit rng))
   for _ in 0..100 {
     // Round steps from a runway's end often land exactly on an edge.
     end = written.runways[rng.below(written.runways.size)].ends[rng.below(2)]

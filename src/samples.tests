@@ -19,6 +19,12 @@ pub fn Site.new(source: Str) -> Site {
 
 pub const marlow: Str = embed "../examples/marlow.json"
 
+// Why the example is refused once `old_text` has been replaced.
+pub fn refusal(old_text: Str, new_text: Str) -> Text {
+  _ = reading.read_airfield(marlow.replace(old_text, new_text)) catch e { return e.message }
+  "accepted"
+}
+
 // The example, with these obstacles first. Each is an x, a y and a height.
 pub fn marlow_with_cranes(cranes: [(Int, Int, Int)]) -> Text {
   var listed = ""
