@@ -77,6 +77,27 @@ test "--both-units keeps a sign, and has no bracket for a mast alone" with scena
     """)
 }
 
+test "--both-units works below the datum, beyond a slanting runway" with scenarios {
+  runways = """
+    \{"name": "04/22", "ends": [\{"name": "04", "x": 110000, "y": 480000, "elevation": -4},
+      \{"name": "22", "x": 111800, "y": 482400, "elevation": -4}]}
+    """
+  surfaces = """
+    \{"kind": "ramp", "name": "Approach", "end": "22", "offset": 60, "width": 300,
+      "sections": [\{"length": 3000, "slope": "2%"}]}
+    """
+  obstacles = """
+    \{"name": "Lamp", "x": 111896, "y": 482528, "ground": -4.5, "height": 3},
+    \{"name": "Polder crane", "x": 112817, "y": 483756, "ground": -4, "height": 32,
+      "jib": \{"reach": 60}}
+    """
+  check_both_units(samples.field_with(runways, surfaces, obstacles), """
+    1. Lamp: too tall by 1 m (4 ft). It stands 3 m, and Approach allows 2 m (6 ft).
+    2. Polder crane: too tall by 1 m (4 ft). It stands 32 m with a jib of 60 m, and Approach allows 31 m (101 ft). A jib of up to 35 m (114 ft) would fit.
+    2 obstacles: 0 clear, 2 too tall, 0 outside
+    """)
+}
+
 test "metres that are a whole number of feet aren't rounded" with scenarios {
   obstacles = """
     \{"name": "Tower (north)", "x": 1000, "y": 2000, "ground": 119, "height": 384.048},

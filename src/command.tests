@@ -18,6 +18,13 @@ pub fn check_report(source: Str, expected: Str, arguments: Str = "field.json --o
   })
 }
 
+pub fn check_refusal(source: Str, message: Str) {
+  with_tool(() => {
+    write_file("field.json", source)
+    expect run_command("field.json") == refused("field.json: {message}")
+  })
+}
+
 pub const marlow_report = """
   1. Depot tower crane: too tall by 11 m. It stands 38 m, and Approach 26 allows 27 m.
   2. Hangar mobile crane: too tall by 1 m. It stands 24 m with a jib of 40 m, and Transitional 08/26 allows 23 m. A jib of up to 34 m would fit.

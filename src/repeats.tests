@@ -1,7 +1,7 @@
 // Names that are given twice, whether to two entries or in one surface's list.
-import server/scenarios { run_command, write_file }
-import ./command { refused, with_tool }
-import ./samples { marlow, refusal, rising_field, shelf_at }
+import server/scenarios
+import ./command { check_refusal }
+import ./samples { level_field, marlow, refusal, rising_field, shelf_at, wide_strip }
 
 test "a name that's used twice is refused" {
   expect refusal("Harbour crane", "hospital crane ")
@@ -9,6 +9,14 @@ test "a name that's used twice is refused" {
   expect refusal("Take-off 08", "Conical") == `more than one surface is named "Conical"`
   expect refusal(`"name": "32"`, `"name": "08"`) == `more than one runway end is named "08"`
   expect refusal(`"name": "14/32"`, `"name": "08/26"`) == `more than one runway is named "08/26"`
+}
+
+test "two obstacles whose names differ only in case and spaces get no report" with scenarios {
+  cranes = """
+    \{"name": "Quay crane", "x": 1000, "y": 200, "ground": 100, "height": 30},
+    \{"name": "quay crane ", "x": 1200, "y": 200, "ground": 100, "height": 30}
+    """
+  check_refusal(level_field(wide_strip, cranes), `more than one obstacle is named "quay crane "`)
 }
 
 test "different surfaces may list the same name, and a shelf's points may repeat" {
@@ -35,11 +43,10 @@ test "sides that list a ramp twice get no report" with scenarios {
     {shelf_at(145)}
     """
   crane = `{"name": "Crane", "x": 2060, "y": 175, "ground": 104, "height": 40}`
-  with_tool(() => {
-    write_file("field.json", rising_field(surfaces, crane))
-    expect run_command("field.json")
-      == refused(`field.json: surface "Sides": "of" lists "Westerly" more than once`)
-  })
+  check_refusal(
+    rising_field(surfaces, crane),
+    `surface "Sides": "of" lists "Westerly" more than once`,
+  )
 }
 
 test "a shelf that lists a runway twice is named, even if its cone comes first" with scenarios {
@@ -48,13 +55,13 @@ test "a shelf that lists a runway twice is named, even if its cone comes first" 
     \{"kind": "shelf", "name": "Shelf", "runways": ["09/27", "09/27"], "radius": 4000,
       "elevation": 145}
     """
-  with_tool(() => {
-    write_file("field.json", rising_field(surfaces, ""))
-    expect run_command("field.json")
-      == refused(`field.json: surface "Shelf": "runways" lists "09/27" more than once`)
+  check_refusal(
+    rising_field(surfaces, ""),
+    `surface "Shelf": "runways" lists "09/27" more than once`,
+  )
 
-    write_file("field.json", marlow.replace(`["08/26", "14/32"]`, `["14/32", "14/32"]`))
-    expect run_command("field.json")
-      == refused(`field.json: surface "Inner horizontal": "runways" lists "14/32" more than once`)
-  })
+  check_refusal(
+    marlow.replace(`["08/26", "14/32"]`, `["14/32", "14/32"]`),
+    `surface "Inner horizontal": "runways" lists "14/32" more than once`,
+  )
 }

@@ -142,14 +142,20 @@ fn random_jib(edit rng: Rng) -> Text {
   "\{\"reach\": {reach}, \"from\": {from}, \"to\": {to}}"
 }
 
-// One level runway that runs east from the origin, with these surfaces and obstacles.
-pub fn level_field(surfaces: Str, obstacles: Str) -> Text {
+pub fn field_with(runways: Str, surfaces: Str, obstacles: Str) -> Text {
   """
-    \{"name": "Test field", "unit": "metres", "runways": [
-      \{"name": "09/27", "ends": [\{"name": "09", "x": 0, "y": 0, "elevation": 100},
-        \{"name": "27", "x": 2000, "y": 0, "elevation": 100}]}],
+    \{"name": "Test field", "unit": "metres", "runways": [{runways}],
      "surfaces": [{surfaces}], "obstacles": [{obstacles}]}
     """
+}
+
+// One level runway that runs east from the origin, with these surfaces and obstacles.
+pub fn level_field(surfaces: Str, obstacles: Str) -> Text {
+  runway = """
+    \{"name": "09/27", "ends": [\{"name": "09", "x": 0, "y": 0, "elevation": 100},
+      \{"name": "27", "x": 2000, "y": 0, "elevation": 100}]}
+    """
+  field_with(runway, surfaces, obstacles)
 }
 
 // The same, with a runway that's 1,800 long and rises by 4.
@@ -165,6 +171,10 @@ pub const usual_surfaces = """
   \{"kind": "sides", "name": "Sides", "of": ["Strip", "Approach"], "slope": "1 in 5", "top": 145},
   \{"kind": "shelf", "name": "Shelf", "runways": ["09/27"], "radius": 4000, "elevation": 145},
   \{"kind": "cone", "name": "Cone", "around": "Shelf", "slope": "5%", "top": 245}
+  """
+
+pub const wide_strip = """
+  \{"kind": "strip", "name": "Strip", "runway": "09/27", "width": 300, "beyond_ends": 60}
   """
 
 pub fn shelf_at(elevation: Int) -> Text {

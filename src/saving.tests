@@ -4,7 +4,7 @@ import server/scenarios {
   CommandResult, check_all_or_nothing, main_host, read_file, run_command, write_file,
 }
 import ./command { marlow_report, refused, with_tool }
-import ./samples { marlow, rising_field, shelf_at }
+import ./samples { level_field, marlow, rising_field, shelf_at, wide_strip }
 
 test "--out saves the map, and the report is still printed" with scenarios {
   with_tool(() => {
@@ -16,6 +16,17 @@ test "--out saves the map, and the report is still printed" with scenarios {
     expect drawing.count("Elevation against distance") == 6
     expect drawing.count(">Wind farm mast</text>") == 1
     expect drawing.contains("<title>Take-off 08</title>")
+  })
+}
+
+test "-o saves a sheet with no side views, if the file lists no obstacles" with scenarios {
+  with_tool(() => {
+    write_file("field.json", level_field(wide_strip, "").replace(`, "obstacles": []`, ""))
+    write_file("map.svg", "")
+    expect run_command("field.json -o map.svg")
+      == CommandResult { stdout: "0 obstacles: 0 clear, 0 too tall, 0 outside\n" }
+    drawing = read_file("map.svg") else panic("it wasn't saved")
+    expect drawing.contains("<title>Strip</title>") and not drawing.contains("Side views")
   })
 }
 
