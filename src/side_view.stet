@@ -8,7 +8,7 @@ import ./labels
 import ./lettering
 import ./measures { Amount, float, plain }
 import ./report
-import ./section { Run, Section }
+import ./transect { Run, Transect }
 import ./svg
 
 pub const size = at(560.0, 350.0)
@@ -31,20 +31,20 @@ fn Axes.to_page(self, point: Point) -> Point {
   )
 }
 
-// Takes in the whole obstacle, its limit and the lowest surface all along the slice.
-fn axes(slice: Section, finding: Finding) -> Axes {
+// Takes in the whole obstacle, its limit and the lowest surface all along the transect.
+fn axes(transect: Transect, finding: Finding) -> Axes {
   ground = float(finding.obstacle.ground)
-  var points = slice.governing().flat_map(run => run.points)
+  var points = transect.governing().flat_map(run => run.points)
   points.push(at(0.0, ground))
   points.push(
-    at(slice.samples[slice.samples.size - 1].along, ground + float(finding.obstacle.height))
+    at(transect.samples[transect.samples.size - 1].along, ground + float(finding.obstacle.height))
   )
   needed = Window.around(points)
   margin = max(needed.size().y * 0.15, 2.0)
   Axes {
     range: Window {
       low: at(
-        if slice.start is :mast(_, _) { slice.samples[0].along } else { 0.0 },
+        if transect.start is :mast(_, _) { transect.samples[0].along } else { 0.0 },
         needed.low.y - margin,
       ),
       high: needed.high.plus(at(0.0, margin * 1.8)),
@@ -53,13 +53,13 @@ fn axes(slice: Section, finding: Finding) -> Axes {
 }
 
 pub fn draw(field: Airfield, index: Size, finding: Finding, units: Units) -> List<Html> {
-  slice = section.of(field, finding)
-  view = axes(slice, finding)
+  transect = Transect.of(field, finding)
+  view = axes(transect, finding)
   var drawn = heading(field, index, finding, units)
   drawn.push(svg.rectangle("land", plot))
-  drawn.append(view.surfaces(field, slice))
-  drawn.append(view.rulers(field, slice))
-  drawn.append(view.obstacle(slice, finding, field.unit, units))
+  drawn.append(view.surfaces(field, transect))
+  drawn.append(view.rulers(field, transect))
+  drawn.append(view.obstacle(transect, finding, field.unit, units))
   drawn
 }
 
@@ -95,14 +95,14 @@ fn fitted(style: Str, place: Point, words: Str, room: F64, font: F64 = 1.0) -> H
 }
 
 // The air that must stay clear is filled in its surface's colour. Higher surfaces are dashed.
-fn Axes.surfaces(self, field: Airfield, slice: Section) -> List<Html> {
+fn Axes.surfaces(self, field: Airfield, transect: Transect) -> List<Html> {
   var fills = List<Html>(), lines = List<Html>()
   for surface in 0..field.surfaces.size {
-    for run in slice.profile(surface) { lines.push(svg.paths("hidden", @visible(run))) }
+    for run in transect.profile(surface) { lines.push(svg.paths("hidden", @visible(run))) }
   }
 
-  half_step = (slice.samples[1].along - slice.samples[0].along) * @scale().x / 2.0
-  for run in slice.governing() {
+  half_step = (transect.samples[1].along - transect.samples[0].along) * @scale().x / 2.0
+  for run in transect.governing() {
     line = run.points.map(point => @to_page(point))
 
     // Each sample stands for the ground half a step to either side, so the fills meet.
@@ -141,7 +141,7 @@ fn Axes.visible(self, run: Run) -> List<List<Point>> {
   parts
 }
 
-fn Axes.rulers(self, field: Airfield, slice: Section) -> List<Html> {
+fn Axes.rulers(self, field: Airfield, transect: Transect) -> List<Html> {
   var drawn: List<Html> = [svg.rectangle("frame", plot)]
 
   // A number at the very top would stick out of the plot, into the words above it.
@@ -154,7 +154,7 @@ fn Axes.rulers(self, field: Airfield, slice: Section) -> List<Html> {
   }
 
   // A short jib's view may not span a whole unit, so its ticks are counted in thousandths.
-  parts = if slice.start is :mast(_, _) { 1000 } else { 1 }
+  parts = if transect.start is :mast(_, _) { 1000 } else { 1 }
   step = svg.round_step(60.0 * F64(parts) / @scale().x)
   for tick in svg.ticks(@range.low.x * F64(parts), @range.high.x * F64(parts), step) {
     distance = Amount.units(tick * (1000 / parts))
@@ -164,7 +164,7 @@ fn Axes.rulers(self, field: Airfield, slice: Section) -> List<Html> {
   }
 
   stretch = to_figures(@scale().y / @scale().x, 2)
-  start = match slice.start {
+  start = match transect.start {
     :runway(runway) => "runway {field.runways[runway].name}"
     :mast(_, _) => "the mast"
   }
@@ -172,8 +172,8 @@ fn Axes.rulers(self, field: Airfield, slice: Section) -> List<Html> {
   caption =
     "Elevation against distance from {start}, in {field.unit.name}. Heights are drawn ×{stretch}."
   drawn.push(fitted("axis", at(plot.low.x, plot.high.y + 30.0), caption, plot.size().x, axis_font))
-  if slice.start is :mast(direction, _) {
-    place = "{three_places(slice.distance)} {field.unit.symbol} from the mast"
+  if transect.start is :mast(direction, _) {
+    place = "{three_places(transect.distance)} {field.unit.symbol} from the mast"
     words = "The limit is set {place}, on a bearing of {bearing(direction)} degrees."
     drawn.push(svg.text("axis", at(plot.low.x, plot.high.y + 43.0), words))
   }
@@ -194,8 +194,14 @@ fn to_figures(number: F64, count: Int) -> Text {
   number.to_fixed(max(count - 1 - leading, 1))
 }
 
-fn Axes.obstacle(self, slice: Section, finding: Finding, unit: Unit, units: Units) -> List<Html> {
-  distance = if slice.start is :mast(_, _) { 0.0 } else { slice.distance }
+fn Axes.obstacle(
+  self,
+  transect: Transect,
+  finding: Finding,
+  unit: Unit,
+  units: Units,
+) -> List<Html> {
+  distance = if transect.start is :mast(_, _) { 0.0 } else { transect.distance }
   ground = float(finding.obstacle.ground)
   foot = @to_page(at(distance, ground))
   top = @to_page(at(distance, ground + float(finding.obstacle.height)))
@@ -208,12 +214,12 @@ fn Axes.obstacle(self, slice: Section, finding: Finding, unit: Unit, units: Unit
   ]
 
   limit = finding.verdict.limit() else return drawn + [ground_label(finding, foot, none)]
-  allowed = @to_page(at(slice.distance, ground + F64(limit.allowed)))
+  allowed = @to_page(at(transect.distance, ground + F64(limit.allowed)))
   if finding.verdict is :too_tall(_, _) {
     drawn.push(svg.path("mast tall", lattice(at(foot.x, min(allowed.y, foot.y)), top)))
   }
 
-  if slice.start is :mast(_, reach) {
+  if transect.start is :mast(_, reach) {
     tip = at(top.x + reach * @scale().x, top.y)
     style = if finding.verdict is :too_tall(_, _) { "jib tall" } else { "jib" }
     drawn.push(svg.path(style, [top, tip, top.plus(at(0.0, 6.0))]))

@@ -4,10 +4,10 @@ import ./samples { marlow }
 test "an obstacle and its limit are drawn to the view's scale" {
   field = reading.read_airfield(marlow)
   finding = field.findings()[0]
-  slice = section.through(field, finding.obstacle.place)
-  view = axes(slice, finding)
+  transect = Transect.through(field, finding.obstacle.place)
+  view = axes(transect, finding)
   [foot, allowed, top] = [102.5, 129.5, 140.5].map(
-    elevation => view.to_page(at(slice.distance, elevation))
+    elevation => view.to_page(at(transect.distance, elevation))
   ) else panic("three")
   expect plot.has(foot) and plot.has(top)
   expect ((foot.y - allowed.y) / (foot.y - top.y)).is_near(27.0 / 38.0, 1e-9)

@@ -6,7 +6,7 @@ import ./airfield { Airfield }
 import ./command { check_report, with_tool }
 import ./measures { Amount }
 import ./samples { level_field, rising_field, shelf_at }
-import ./section
+import ./transect { Transect }
 
 fn thousandths(count: Int) -> Amount { Amount.units(count) }
 
@@ -70,7 +70,7 @@ test "the first of equal surfaces is named, and allows no more than any of them 
 fn check_tied_stretch(seed: u32) {
   var rng = random.new(seed)
   field = tied_field(edit rng)
-  runs = section.through(field, field.obstacles[0].place).governing()
+  runs = Transect.through(field, field.obstacles[0].place).governing()
 
   // The shelf is over the ground between the runway and the slope.
   expect runs.map(run => run.surface) == [4, 0]

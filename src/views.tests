@@ -236,7 +236,7 @@ fn View.check_air(self, legend: [Entry], edit rng: Rng) {
   for _ in 0..30 {
     x = plot.low.x + 1.0 + rng.float() * (plot.size().x - 2.0)
 
-    // The slice is sampled at about every pixel, so it's only exact where that stretch is straight.
+    // The view is sampled at about every pixel, so it's only exact where that stretch is straight.
     // A sliver can lie between the three places that are tried here, but it then ends a fill.
     if ends.any(end => end.is_near(x, 0.55)) { continue }
     near = [-1.0, 0.0, 1.0].map(aside => @roof(x + aside))

@@ -1,20 +1,20 @@
 import ./reading
 import ./samples { marlow }
 
-test "a slice holds the very levels that its obstacle was judged by" {
+test "a transect holds the very levels that its obstacle was judged by" {
   field = reading.read_airfield(marlow)
   for place in field.obstacles.map(obstacle => obstacle.place) + [Point { x: 0.0, y: 0.0 }] {
-    section = through(field, place)
-    own = section.samples.filter(sample => sample.along == section.distance)
+    transect = Transect.through(field, place)
+    own = transect.samples.filter(sample => sample.along == transect.distance)
     expect own.map(sample => sample.levels) == [field.levels_at(place)]
   }
 }
 
-test "a slice to the ridge passes under a strip, a ramp, its side, the shelf and the cone" {
+test "a transect to the ridge passes under a strip, a ramp, its side, the shelf and the cone" {
   field = reading.read_airfield(marlow)
-  section = through(field, field.obstacles[3].place)
-  runs = section.governing()
-  expect section.start == :runway(1) and section.distance.is_near(5028.916, 0.001)
+  transect = Transect.through(field, field.obstacles[3].place)
+  runs = transect.governing()
+  expect transect.start == :runway(1) and transect.distance.is_near(5028.916, 0.001)
   expect runs.map(run => field.surfaces[run.surface].name[..])
     == ["Strip 14/32", "Approach 32", "Transitional 14/32", "Inner horizontal", "Conical"]
 

@@ -1,13 +1,14 @@
-// Cuts an upright slice through an obstacle, and finds the surfaces along it.
+// A transect is a straight line over the ground, through an obstacle, with the surfaces above it.
+// A side view shows one.
 import ./airfield { Airfield, Finding }
 import ./geometry { Point }
 import ./measures { Level }
 import ./verdicts
 
-// What distances are measured from. A slice from a mast follows its jib.
+// What distances are measured from. A transect from a mast follows its jib.
 pub type Start = runway(Size) | mast(direction: Point, reach: F64)
 
-pub data Section {
+pub data Transect {
   start: Start,
   distance: F64,  // from the start to the place that sets the limit
   samples: List<Sample>,
@@ -17,30 +18,30 @@ pub data Sample { along: F64, levels: List<Level?> }
 
 const steps = 500
 
-pub fn of(field: Airfield, finding: Finding) -> Section {
+pub fn Transect.of(field: Airfield, finding: Finding) -> Transect {
   mast = finding.obstacle.place
-  (some(place), some(swing)) =
-    (field.limiting_place(finding), finding.obstacle.swing()) else return through(field, mast)
+  (some(place), some(swing)) = (field.limiting_place(finding), finding.obstacle.swing())
+    else return Transect.through(field, mast)
 
   // It shows the jib's length again behind the mast and beyond the tip.
   direction = place.minus(mast).unit()
   distance = place.distance(mast)
-  Section {
+  Transect {
     start: :mast(direction, swing.reach),
     distance,
     samples: samples_along(field, place, direction, distance, -swing.reach, 3.0 * swing.reach),
   }
 }
 
-// The slice starts at the nearest point of a runway's centre line, and passes through the place.
-pub fn through(field: Airfield, place: Point) -> Section {
+// The transect starts at the nearest point of a runway's centre line, and passes through the place.
+pub fn Transect.through(field: Airfield, place: Point) -> Transect {
   runway = field.runways.find_min_by(runway => runway.centre_line().distance(place))
     else panic("an airfield has a runway")
   centre_line = field.runways[runway].centre_line()
   away = place.minus(centre_line.nearest(place))
   distance = away.length()
 
-  // For something on the runway itself, the slice goes across it.
+  // For something on the runway itself, the transect goes across it.
   direction = if distance > geometry.tolerance {
     away.unit()
   } else {
@@ -49,10 +50,10 @@ pub fn through(field: Airfield, place: Point) -> Section {
 
   length = max(distance * 1.4, centre_line.length() / 4.0)
   samples = samples_along(field, place, direction, distance, 0.0, length)
-  Section { start: :runway(runway), distance, samples }
+  Transect { start: :runway(runway), distance, samples }
 }
 
-// `place` is at `distance` along the slice, and the samples cover `length` from about `first`.
+// `place` is at `distance` along the transect, and the samples cover `length` from about `first`.
 fn samples_along(
   field: Airfield,
   place: Point,
@@ -63,8 +64,8 @@ fn samples_along(
 ) -> List<Sample> {
   // Steps are counted from the place, so that one sample is exactly what was judged.
   step = length / F64(steps)
-  before =
-    ((distance - first) / step).floor().to_int(0, steps) else panic("the slice reaches the place")
+  before = ((distance - first) / step).floor().to_int(0, steps)
+    else panic("the transect reaches the place")
   List.filled_by(steps + 1, index => {
     offset = F64(index - before) * step
     Sample {
@@ -74,18 +75,18 @@ fn samples_along(
   })
 }
 
-// An unbroken stretch of one surface. Each point is a distance along the slice and an elevation.
+// An unbroken stretch of one surface. Each point is a distance along the transect and an elevation.
 pub data Run { surface: Size, points: List<Point> }
 
 // The stretches of the lowest surface, in order.
-pub fn Section.governing(self) -> List<Run> { @runs(sample => verdicts.lowest(sample.levels)) }
+pub fn Transect.governing(self) -> List<Run> { @runs(sample => verdicts.lowest(sample.levels)) }
 
 // The stretches of one surface, whether it governs or not.
-pub fn Section.profile(self, surface: Size) -> List<Run> {
+pub fn Transect.profile(self, surface: Size) -> List<Run> {
   @runs(sample => (surface, try sample.levels[surface]))
 }
 
-fn Section.runs(self, choose: fn(Sample) -> (Size, Level)?) -> List<Run> {
+fn Transect.runs(self, choose: fn(Sample) -> (Size, Level)?) -> List<Run> {
   var runs = List<Run>(), previous: Size? = none
   for sample in @samples {
     chosen = choose(sample)
