@@ -120,8 +120,8 @@ fn Envelope.add_border(edit self, line: Segment, near: Roof?, far: Roof?) {
   if line.length() <= @slack or (near is none and far is none) { return }
   (some(one), some(other)) = (near, far) else return @borders.push(Border { line, is_step: true })
   is_step = one.elevation.minus(other.elevation).at(line.middle()).abs() > @slack * 100.0
-  levels_off = one.elevation.is_sloping() != other.elevation.is_sloping()
-  if is_step or levels_off or one.surface != other.surface {
+  only_one_slopes = one.elevation.is_sloping() != other.elevation.is_sloping()
+  if is_step or only_one_slopes or one.surface != other.surface {
     @borders.push(Border { line, is_step })
   }
 }

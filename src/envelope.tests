@@ -23,7 +23,7 @@ fn governed(found: Envelope, surface: Size) -> F64 {
 }
 
 test "a shelf takes over where a ramp passes through it" {
-  found = envelope([band(10.0, 80.0, east), band(-1.0, 90.0, Plane.level(45.0))], window)
+  found = envelope([band(10.0, 80.0, east), band(-1.0, 90.0, Plane.horizontal(45.0))], window)
   expect (governed(found, 0), governed(found, 1)) == (350.0, 550.0)
   expect found.borders.map(border => (border.line.middle().x.round_to(6), border.is_step)).sorted()
     == [(10.0, true), (45.0, false), (90.0, true)]
@@ -37,8 +37,10 @@ test "of two surfaces that coincide, the first governs" {
 }
 
 test "a very narrow surface isn't missed" {
-  found =
-    envelope([band(-1.0, 101.0, Plane.level(9.0)), band(33.0, 33.001, Plane.level(1.0))], window)
+  found = envelope(
+    [band(-1.0, 101.0, Plane.horizontal(9.0)), band(33.0, 33.001, Plane.horizontal(1.0))],
+    window,
+  )
   expect governed(found, 1) == 0.01
 }
 

@@ -67,7 +67,7 @@ pub data Ramp {
   offset: Offset = 0,
   elevation: Elevation?,
   width: Extent,
-  splay: Slope = Slope.level(),
+  splay: Slope = Slope.horizontal(),
   max_width: Extent?,
   sections: List<Section>,
 }

@@ -39,7 +39,7 @@ pub fn Segment.distance(self, place: Point) -> F64 { @nearest(place).distance(pl
 // runway. As a bound, it stands for the side on which it isn't negative.
 pub data Plane { gradient: Point, constant: F64 }
 
-pub fn Plane.level(constant: F64) -> Plane {
+pub fn Plane.horizontal(constant: F64) -> Plane {
   Plane { gradient: Point { x: 0.0, y: 0.0 }, constant }
 }
 

@@ -16,7 +16,7 @@ test "the nearest point of a segment is never past its ends" {
 }
 
 test "a facet covers its edge, however its bound is scaled" {
-  facet = Facet([east.times(each(0.000_01, 1.0, 100_000.0))], Plane.level(0.0))
+  facet = Facet([east.times(each(0.000_01, 1.0, 100_000.0))], Plane.horizontal(0.0))
   expect facet.covers(at(-0.000_000_1, 0.0))
   expect not facet.covers(at(-0.001, 0.0))
 }

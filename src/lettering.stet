@@ -97,7 +97,7 @@ fn runway_ends(map: Plan, field: Airfield, edit room: Room) -> List<Html> {
 }
 
 // A level part has no contours, so its label gives its elevation. Returns none for a slope.
-fn level_of(cell: Cell) -> Int? {
+fn labelled_elevation(cell: Cell) -> Int? {
   claim (result is none) == (cell.roof.elevation.gradient.length() > 0.0)
 
   // It's the greatest whole number that isn't above the part.
@@ -117,12 +117,12 @@ fn surface_labels(
   edit room: Room,
 ) -> List<Html> {
   var drawn = List<Html>()
-  for level, part in cells.group_by(cell => level_of(cell)) {
-    words = letter(surface) + (level.map(elevation => " · level at {elevation}") else "")
+  for elevation, part in cells.group_by(cell => labelled_elevation(cell)) {
+    words = letter(surface) + (elevation.map(whole => " · level at {whole}") else "")
     spots = open_spots(map, part)
     if inside(map, spots, words, edit room) is some(label) {
       drawn.push(label)
-    } else if level is not none {
+    } else if elevation is not none {
       // Nothing else gives a level part's elevation, so even the smallest gets a label.
       (spot, _) = spots.first_where(((place, _)) => not is_in_detail(place, detail)) else continue
       drawn.append(beside(map, spot, words, edit room))

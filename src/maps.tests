@@ -92,7 +92,7 @@ fn Drawn.check(self, seed: u32 = 0) {
     @check_verdict_colours(chart)
     @check_areas(chart, edit rng)
     @check_letters(chart)
-    @check_levels(chart)
+    @check_horizontal_areas(chart)
     @check_contours(chart, edit rng)
     @check_no_contour_is_missing(chart, edit rng)
     @check_borders(chart, edit rng)
@@ -302,7 +302,7 @@ fn Drawn.check_verdict_colours(self, chart: Chart) {
 }
 
 // A level area's label is the model's elevation there, rounded down.
-fn Drawn.check_levels(self, chart: Chart) {
+fn Drawn.check_horizontal_areas(self, chart: Chart) {
   for key in chart.panel.all("text.key") {
     stated = number(key.words.cut_text(" · level at ").1 else continue)
     spot = chart.subject(key)
@@ -315,20 +315,20 @@ fn Drawn.check_levels(self, chart: Chart) {
       expect @roof(chart, spot.plus(Point { x, y })) == roof
     }
 
-    @check_level_is_outlined(chart, spot)
+    @check_area_is_outlined(chart, spot)
   }
 }
 
-// A reader takes a level to hold as far as the next line. So this closes in on where it stops
+// A reader takes a label to hold as far as the next line. So this closes in on where it stops
 // holding, toward each corner of the map, and a line has to be there.
-fn Drawn.check_level_is_outlined(self, chart: Chart, spot: Point) {
-  level = @roof(chart, spot)
+fn Drawn.check_area_is_outlined(self, chart: Chart, spot: Point) {
+  roof = @roof(chart, spot)
   for corner in chart.panel.only("rect.frame").lines[0] {
     var from = spot, to = corner
-    if @roof(chart, to) == level { continue }
+    if @roof(chart, to) == roof { continue }
     while from.distance(to) > blur / 10.0 {
       middle = from.toward(to, 0.5)
-      if @roof(chart, middle) == level { from = middle } else { to = middle }
+      if @roof(chart, middle) == roof { from = middle } else { to = middle }
     }
 
     expect chart.borders().any(border => border.distance(from) <= chart.play())
@@ -422,7 +422,7 @@ fn Chart.labels(self, selector: Str) -> List<Text> {
   Set.of(@panel.all(selector).map(label => label.words)).keys().sorted()
 }
 
-fn Chart.level_labels(self) -> List<Text> {
+fn Chart.horizontal_labels(self) -> List<Text> {
   @labels("text.key").filter(words => words.contains("level"))
 }
 
@@ -438,8 +438,8 @@ test "the example's maps read true" {
     expect near.panel.all("text.key").count(key => key.words == name) == 1
   }
 
-  expect whole.level_labels() == ["C · level at 246", "D · level at 254", "J · level at 145"]
-  expect near.level_labels() == [
+  expect whole.horizontal_labels() == ["C · level at 246", "D · level at 254", "J · level at 145"]
+  expect near.horizontal_labels() == [
     "A · level at 104", "A · level at 96", "B · level at 101", "B · level at 99",
     "J · level at 145",
   ]
@@ -458,7 +458,7 @@ test "a level area's label is rounded down, below the datum too" {
   (elevation, label) = each(("144.999", "144"), ("145.001", "145"), ("-0.001", "-1"))
   drawn = Drawn(marlow.replace(`"elevation": 145`, "\"elevation\": {elevation}"))
   drawn.check()
-  expect drawn.charts[0].level_labels().has("J · level at {label}")
+  expect drawn.charts[0].horizontal_labels().has("J · level at {label}")
 }
 
 test "a short level section's label isn't written over the slopes beside it" {
@@ -471,7 +471,7 @@ test "a short level section's label isn't written over the slopes beside it" {
         \{"length": 3000, "slope": "3.33%"}]}]}
     """)
   drawn.check()
-  expect drawn.charts[0].level_labels() == ["A · level at 203"]
+  expect drawn.charts[0].horizontal_labels() == ["A · level at 203"]
 }
 
 test "a level label isn't put on a sliver at the edge of its area" { check_random_airfield(100) }
@@ -507,15 +507,17 @@ test "a small shelf's elevation is on the map" {
       "elevation": 105}
     """))
   drawn.check()
-  expect drawn.charts[0].level_labels().has("L · level at 105")
+  expect drawn.charts[0].horizontal_labels().has("L · level at 105")
 }
 
-// Whether a spot's level is given on a map, by the letter of the surface that governs there.
-fn Drawn.gives_level_at(self, x: Int, y: Int) -> Bool {
+// Whether a spot's elevation is given on a map, by the letter of the surface that governs there.
+fn Drawn.gives_elevation_at(self, x: Int, y: Int) -> Bool {
   roof = model.roof(@written, F64(x), F64(y)) else panic("the spot should be under a surface")
   letter = @sheet.legend().first_where(entry => entry.name == roof.name)?.letter
     else panic("{roof.name} should be in the legend")
-  @charts.any(chart => chart.level_labels().has("{letter} · level at {roof.elevation.floor()}"))
+  @charts.any(
+    chart => chart.horizontal_labels().has("{letter} · level at {roof.elevation.floor()}")
+  )
 }
 
 // A level area has no contours. These maps are uncrowded, so no label lacks room.
@@ -538,7 +540,7 @@ test "every level area's elevation is given, whatever its size" (seed: u32) {
         "elevation": 120.5}]}
     """)
   for (east, north) in [(-30, 0), (2030, 0), (5062, 0), (x, y)] {
-    expect drawn.gives_level_at(east, north)
+    expect drawn.gives_elevation_at(east, north)
   }
 
   drawn.check(seed)

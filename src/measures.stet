@@ -9,7 +9,8 @@ pub type Length = Amount where 0 <= it <= 1_000_000
 // In degrees, clockwise from north.
 pub type Bearing = Amount where 0 <= it <= 360
 
-// The elevation of a surface over one place, in millionths of a unit.
+// The elevation of a surface over one place, in millionths of a unit. A plane or a slope that
+// doesn't rise is named `horizontal`, to keep the two apart.
 pub type Level = Int where -1_000_000_000_000_000 <= it <= 1_000_000_000_000_000
 pub const millionths = 1_000_000
 
@@ -28,7 +29,7 @@ pub type Offset = Amount where -1_000_000 <= it <= 1_000_000
 // A rise over a run, from level to ten times as much rise as run.
 pub type Slope { rise: Length, run: Length } where run > 0, rise.units <= run.units * 10
 
-pub fn Slope.level() -> Slope { Slope { rise: 0, run: 100 } }
+pub fn Slope.horizontal() -> Slope { Slope { rise: 0, run: 100 } }
 pub fn Slope.ratio(self) -> F64 { F64(@rise.units) / F64(@run.units) }
 
 pub Slope is Shown {

@@ -158,13 +158,13 @@ pub fn cone(base: Round, rise: Rise) -> Round {
   Round { ..base, inner: base.outer, outer, slope: rise.slope }
 }
 
-pub fn Round.is_level(self) -> Bool { @slope == 0.0 }
+pub fn Round.is_shelf(self) -> Bool { @slope == 0.0 }
 
 // This follows the true curve.
 pub fn Round.elevation_at(self, place: Point) -> F64? {
   distance = @hull.distance(place)
   if distance > @outer + geometry.tolerance { return none }
-  if @is_level() { return @elevation }
+  if @is_shelf() { return @elevation }
   if distance < @inner - geometry.tolerance { return none }
   @elevation + @slope * (distance - @inner)
 }
@@ -174,7 +174,7 @@ pub fn Round.elevation_at(self, place: Point) -> F64? {
 pub fn Round.lowest_place(self, swing: Swing) -> Point {
   distance = @hull.distance(swing.mast)
   if distance > @outer + swing.reach + geometry.tolerance { return swing.mast }
-  if @is_level() {
+  if @is_shelf() {
     return if distance <= @outer { swing.mast } else { @hull.nearest_in(swing) }
   }
 
@@ -212,9 +212,9 @@ fn Round.inner_edge(self, within: Point, beyond: Point) -> Point {
 // `others` are drawn on the same map.
 pub fn Round.facets(self, others: [Round]) -> List<Facet> {
   tangents = @hull.tangents(others)
-  if @is_level() {
+  if @is_shelf() {
     edges = tangents.map(tangent => tangent.distance().negated().raised(@outer))
-    return [Facet(edges, Plane.level(@elevation))]
+    return [Facet(edges, Plane.horizontal(@elevation))]
   }
 
   List.filled_by(tangents.size, index => {
