@@ -97,14 +97,20 @@ fn build(written: Form) -> Airfield {
     every listed in written.surfaces { lists_each_once(listed) }
   }
 
-  refuse_repeats("runway", written.runways.map(runway => runway.name))
-  refuse_repeats("runway end", written.runways.flat_map(runway => runway.ends.map(end => end.name)))
-  refuse_repeats("surface", written.surfaces.map(surface => copy surface.name()))
-  refuse_repeats("obstacle", written.obstacles.map(obstacle => obstacle.name))
+  refuse_alike_names("runway", written.runways.map(runway => runway.name))
+  refuse_alike_names(
+    "runway end",
+    written.runways.flat_map(runway => runway.ends.map(end => end.name)),
+  )
+  refuse_alike_names("surface", written.surfaces.map(surface => copy surface.name()))
+  refuse_alike_names("obstacle", written.obstacles.map(obstacle => obstacle.name))
 
   var surfaces = List<Surface>()
   for surface in written.surfaces {
-    shape = shape_of(written, surface) catch e {
+    shape = {
+      refuse_repeated_references(surface)
+      shape_of(written, surface)
+    } catch e {
       fail Mistake { message: "surface \"{surface.name()}\": {e.message}" }
     }
 
@@ -132,7 +138,8 @@ fn build(written: Form) -> Airfield {
   }
 }
 
-fn refuse_repeats(kind: Str, names: [Text]) {
+// A reader would take names that differ only in case or outer spaces for the same one.
+fn refuse_alike_names(kind: Str, names: [Text]) {
   claim succeeds == every later in 0..names.size {
     every earlier in 0..later {
       unicode.name_key(names[earlier]) != unicode.name_key(names[later])
@@ -147,8 +154,18 @@ fn refuse_repeats(kind: Str, names: [Text]) {
   }
 }
 
+fn refuse_repeated_references(surface: form.Surface) {
+  claim succeeds == lists_each_once(surface)
+
+  match surface {
+    :sides(sides) => refuse_exact_repeats("of", sides.of)
+    :shelf(shelf) => refuse_exact_repeats("runways", shelf.runways)
+    :strip(_) | :ramp(_) | :cone(_) => {}
+  }
+}
+
 // A reference spells its name exactly, so one that differs at all is no repeat.
-fn refuse_repeats_in(list: Str, references: [form.Name]) {
+fn refuse_exact_repeats(list: Str, references: [form.Name]) {
   claim succeeds == all_differ(references)
 
   var seen = Set<Text>()
@@ -208,12 +225,8 @@ fn shape_of(written: Form, surface: form.Surface) -> Shape {
   match surface {
     :strip(strip) => :flat(strip_of(written, strip).facets())
     :ramp(ramp) => :flat(ramp_of(written, ramp).facets())
-    :shelf(shelf) => {
-      refuse_repeats_in("runways", shelf.runways)
-      :round(shelf_of(written, shelf))
-    }
+    :shelf(shelf) => :round(shelf_of(written, shelf))
     :sides(sides) => {
-      refuse_repeats_in("of", sides.of)
       var facets = List<geometry.Facet>()
       for name in sides.of {
         lane = named_lane(written, name)
