@@ -82,6 +82,11 @@ pub data Airfield {
   obstacles: List<Obstacle>,
 }
 
+pub fn Airfield.nearest_runway(self, place: Point) -> read Runway {
+  @runways.min_by(runway => runway.centre_line().distance(place))
+    else panic("an airfield has a runway")
+}
+
 // There's one level for each surface.
 pub fn Airfield.levels_at(self, place: Point) -> List<Level?> {
   claim result.size == @surfaces.size

@@ -1,15 +1,16 @@
 // Draws an obstacle from the side, under the surfaces between it and the nearest runway, or under
 // those along its jib.
 import markup
-import ./airfield { Airfield, Finding, Unit }
+import ./airfield { Airfield, Finding, Obstacle, Unit }
 import ./figures { Units }
 import ./geometry { Point, Window, at }
 import ./labels
 import ./lettering
-import ./measures { Amount, float, plain }
+import ./measures { Amount, Elevation, float, plain }
 import ./report
 import ./transect { Run, Transect }
 import ./svg
+import ./swings { Swing }
 
 pub const size = at(560.0, 350.0)
 const plot = Window { low: at(36.0, 70.0), high: at(530.0, 296.0) }
@@ -17,49 +18,50 @@ const plot = Window { low: at(36.0, 70.0), high: at(530.0, 296.0) }
 // Words whose baselines are this far apart don't touch, even with their white outlines.
 const line_height: F64 = 15.0
 
-// The distances and elevations that the plot spans.
-data Axes { range: Window }
-
-fn Axes.scale(self) -> Point {
-  at(plot.size().x / @range.size().x, plot.size().y / @range.size().y)
-}
-
-fn Axes.to_page(self, point: Point) -> Point {
-  at(
-    plot.low.x + (point.x - @range.low.x) * @scale().x,
-    plot.high.y - (point.y - @range.low.y) * @scale().y,
-  )
-}
-
-// Takes in the whole obstacle, its limit and the lowest surface all along the transect.
-fn axes(transect: Transect, finding: Finding) -> Axes {
-  ground = float(finding.obstacle.ground)
-  var points = transect.governing().flat_map(run => run.points)
-  points.push(at(0.0, ground))
-  points.push(
-    at(transect.samples[transect.samples.size - 1].along, ground + float(finding.obstacle.height))
-  )
-  needed = Window.around(points)
-  margin = max(needed.size().y * 0.15, 2.0)
-  Axes {
-    range: Window {
-      low: at(
-        if transect.start is :mast(_, _) { transect.samples[0].along } else { 0.0 },
-        needed.low.y - margin,
-      ),
-      high: needed.high.plus(at(0.0, margin * 1.8)),
-    },
-  }
-}
-
 pub fn draw(field: Airfield, index: Size, finding: Finding, units: Units) -> List<Html> {
-  transect = Transect.of(field, finding)
-  view = axes(transect, finding)
-  var drawn = heading(field, index, finding, units)
-  drawn.push(svg.rectangle("land", plot))
-  drawn.append(view.surfaces(field, transect))
-  drawn.append(view.rulers(field, transect))
-  drawn.append(view.obstacle(transect, finding, field.unit, units))
+  view = match (finding.obstacle.swing(), field.limiting_place(finding)) {
+    (some(swing), some(place)) => jib_view(field, finding, swing, place, units)
+    else => runway_view(field, finding, units)
+  }
+
+  heading(field, index, finding, units) + view
+}
+
+// Shows the line from the nearest runway through the obstacle.
+fn runway_view(field: Airfield, finding: Finding, units: Units) -> List<Html> {
+  runway = field.nearest_runway(finding.obstacle.place)
+  transect = Transect.from_runway(field, runway, finding.obstacle.place)
+  axes = Axes.around(transect, finding.obstacle, left: 0.0)
+  tower = axes.tower(finding, mast_along: transect.distance, limit_along: transect.distance)
+
+  var drawn = axes.surfaces(field, transect)
+  drawn.append(axes.rulers(parts_per_unit: 1))
+  drawn.push(axes.caption("runway {runway.name}", field.unit))
+  drawn.append(tower.body())
+  drawn.append(tower.marks(field.unit, units))
+  drawn
+}
+
+// Shows the jib turned toward `place`, which sets the crane's limit.
+fn jib_view(
+  field: Airfield,
+  finding: Finding,
+  swing: Swing,
+  place: Point,
+  units: Units,
+) -> List<Html> {
+  transect = Transect.along_jib(field, swing, place)
+  axes = Axes.around(transect, finding.obstacle, left: transect.samples[0].along)
+  tower = axes.tower(finding, mast_along: 0.0, limit_along: transect.distance)
+
+  var drawn = axes.surfaces(field, transect)
+  drawn.append(axes.rulers(parts_per_unit: 1000))  // A short jib's view may not span a whole unit.
+  drawn.push(axes.caption("the mast", field.unit))
+  drawn.push(limit_caption(transect, field.unit))
+  drawn.push(tower.guide())  // It's beneath the ground's label, so as not to strike it through.
+  drawn.append(tower.body())
+  drawn.push(tower.jib(swing.reach * axes.scale().x))
+  drawn.append(tower.marks(field.unit, units))
   drawn
 }
 
@@ -94,9 +96,41 @@ fn fitted(style: Str, place: Point, words: Str, room: F64, font: F64 = 1.0) -> H
   "<g transform='translate({svg.pixels(place.x)} {svg.pixels(place.y)}) scale({to_figures(room / width, 3)} 1)'>{line}</g>\n"
 }
 
+// The distances and elevations that the plot spans.
+data Axes { range: Window }
+
+fn Axes.scale(self) -> Point {
+  at(plot.size().x / @range.size().x, plot.size().y / @range.size().y)
+}
+
+fn Axes.to_page(self, point: Point) -> Point {
+  at(
+    plot.low.x + (point.x - @range.low.x) * @scale().x,
+    plot.high.y - (point.y - @range.low.y) * @scale().y,
+  )
+}
+
+// Takes in the whole obstacle, its limit and the lowest surface all along the transect. `left` is
+// the distance at which the plot begins.
+fn Axes.around(transect: Transect, obstacle: Obstacle, left: F64) -> Axes {
+  ground = float(obstacle.ground)
+  right = transect.samples[transect.samples.size - 1].along
+  var points = transect.governing().flat_map(run => run.points)
+  points.push(at(0.0, ground))
+  points.push(at(right, ground + float(obstacle.height)))
+  needed = Window.around(points)
+  margin = max(needed.size().y * 0.15, 2.0)
+  Axes {
+    range: Window {
+      low: at(left, needed.low.y - margin),
+      high: needed.high.plus(at(0.0, margin * 1.8)),
+    },
+  }
+}
+
 // The air that must stay clear is filled in its surface's colour. Higher surfaces are dashed.
 fn Axes.surfaces(self, field: Airfield, transect: Transect) -> List<Html> {
-  var fills = List<Html>(), lines = List<Html>()
+  var fills: List<Html> = [svg.rectangle("land", plot)], lines = List<Html>()
   for surface in 0..field.surfaces.size {
     for run in transect.profile(surface) { lines.push(svg.paths("hidden", @visible(run))) }
   }
@@ -141,7 +175,8 @@ fn Axes.visible(self, run: Run) -> List<List<Point>> {
   parts
 }
 
-fn Axes.rulers(self, field: Airfield, transect: Transect) -> List<Html> {
+// Ticks are a whole number of units apart up the side, and a whole number of parts along the foot.
+fn Axes.rulers(self, parts_per_unit: Int) -> List<Html> {
   var drawn: List<Html> = [svg.rectangle("frame", plot)]
 
   // A number at the very top would stick out of the plot, into the words above it.
@@ -153,32 +188,29 @@ fn Axes.rulers(self, field: Airfield, transect: Transect) -> List<Html> {
     drawn.push(fitted("axis right", end, "{elevation}", end.x, axis_font))
   }
 
-  // A short jib's view may not span a whole unit, so its ticks are counted in thousandths.
-  parts = if transect.start is :mast(_, _) { 1000 } else { 1 }
-  step = svg.round_step(60.0 * F64(parts) / @scale().x)
-  for tick in svg.ticks(@range.low.x * F64(parts), @range.high.x * F64(parts), step) {
-    distance = Amount.units(tick * (1000 / parts))
+  parts = F64(parts_per_unit)
+  step = svg.round_step(60.0 * parts / @scale().x)
+  for tick in svg.ticks(@range.low.x * parts, @range.high.x * parts, step) {
+    distance = Amount.units(tick * (1000 / parts_per_unit))
     foot = @to_page(at(float(distance), @range.low.y))
     drawn.push(svg.path("border", [foot, foot.plus(at(0.0, 4.0))]))
     drawn.push(svg.text("axis centred", foot.plus(at(0.0, 15.0)), plain(distance).with_commas()))
   }
 
-  stretch = to_figures(@scale().y / @scale().x, 2)
-  start = match transect.start {
-    :runway(runway) => "runway {field.runways[runway].name}"
-    :mast(_, _) => "the mast"
-  }
-
-  caption =
-    "Elevation against distance from {start}, in {field.unit.name}. Heights are drawn ×{stretch}."
-  drawn.push(fitted("axis", at(plot.low.x, plot.high.y + 30.0), caption, plot.size().x, axis_font))
-  if transect.start is :mast(direction, _) {
-    place = "{three_places(transect.distance)} {field.unit.symbol} from the mast"
-    words = "The limit is set {place}, on a bearing of {bearing(direction)} degrees."
-    drawn.push(svg.text("axis", at(plot.low.x, plot.high.y + 43.0), words))
-  }
-
   drawn
+}
+
+// `start` names what the distances are measured from.
+fn Axes.caption(self, start: Str, unit: Unit) -> Html {
+  stretch = to_figures(@scale().y / @scale().x, 2)
+  words = "Elevation against distance from {start}, in {unit.name}. Heights are drawn ×{stretch}."
+  fitted("axis", at(plot.low.x, plot.high.y + 30.0), words, plot.size().x, axis_font)
+}
+
+fn limit_caption(transect: Transect, unit: Unit) -> Html {
+  place = "{three_places(transect.distance)} {unit.symbol} from the mast"
+  words = "The limit is set {place}, on a bearing of {bearing(transect.direction)} degrees."
+  svg.text("axis", at(plot.low.x, plot.high.y + 43.0), words)
 }
 
 // As precise as the file's own numbers.
@@ -194,58 +226,69 @@ fn to_figures(number: F64, count: Int) -> Text {
   number.to_fixed(max(count - 1 - leading, 1))
 }
 
-fn Axes.obstacle(
-  self,
-  transect: Transect,
-  finding: Finding,
-  unit: Unit,
-  units: Units,
-) -> List<Html> {
-  distance = if transect.start is :mast(_, _) { 0.0 } else { transect.distance }
+// An obstacle's places on the page. One that's outside all the surfaces has no bar.
+data Tower { foot: Point, top: Point, ground: Elevation, is_too_tall: Bool, bar: Bar? }
+
+// It marks the allowed height, at the place that sets it.
+data Bar { place: Point, allowed: Int }
+
+fn Axes.tower(self, finding: Finding, mast_along: F64, limit_along: F64) -> Tower {
   ground = float(finding.obstacle.ground)
-  foot = @to_page(at(distance, ground))
-  top = @to_page(at(distance, ground + float(finding.obstacle.height)))
-  var drawn: List<Html> = [
-    svg.rectangle("earth", Window {
-      low: foot.minus(at(12.0, 0.0)),
-      high: at(foot.x + 12.0, plot.high.y),
+  Tower {
+    foot: @to_page(at(mast_along, ground)),
+    top: @to_page(at(mast_along, ground + float(finding.obstacle.height))),
+    ground: finding.obstacle.ground,
+    is_too_tall: finding.verdict is :too_tall(_, _),
+    bar: finding.verdict.limit().map(limit => Bar {
+      place: @to_page(at(limit_along, ground + F64(limit.allowed))),
+      allowed: limit.allowed,
     }),
-    svg.path("mast", lattice(foot, top)),
-  ]
+  }
+}
 
-  limit = finding.verdict.limit() else return drawn + [ground_label(finding, foot, none)]
-  allowed = @to_page(at(transect.distance, ground + F64(limit.allowed)))
-  if finding.verdict is :too_tall(_, _) {
-    drawn.push(svg.path("mast tall", lattice(at(foot.x, min(allowed.y, foot.y)), top)))
+// The earth, and the mast that stands on it. Whatever is above the bar is red.
+fn Tower.body(self) -> List<Html> {
+  earth = Window { low: @foot.minus(at(12.0, 0.0)), high: at(@foot.x + 12.0, plot.high.y) }
+  var drawn: List<Html> = [svg.rectangle("earth", earth), svg.path("mast", lattice(@foot, @top))]
+  if @is_too_tall and @bar is some(bar) {
+    drawn.push(svg.path("mast tall", lattice(at(@foot.x, min(bar.place.y, @foot.y)), @top)))
   }
 
-  if transect.start is :mast(_, reach) {
-    tip = at(top.x + reach * @scale().x, top.y)
-    style = if finding.verdict is :too_tall(_, _) { "jib tall" } else { "jib" }
-    drawn.push(svg.path(style, [top, tip, top.plus(at(0.0, 6.0))]))
-
-    // This goes beneath the rest, so that it doesn't strike through the ground's label.
-    drawn.insert(0, svg.path("guide", [at(foot.x, allowed.y), allowed, at(allowed.x, plot.high.y)]))
-  }
-
-  drawn.push(svg.path("rule", [allowed.minus(at(10.0, 0.0)), allowed.plus(at(12.0, 0.0))]))
-
-  // The mark may run on into the margin beside the plot.
-  mark = allowed.plus(at(16.0, -4.0))
-  words = "{figures.limit(limit.allowed, unit, units)} allowed"
-  drawn.push(ground_label(finding, foot, mark))
-  drawn.push(fitted("key", mark, words, size.x - mark.x))
   drawn
 }
 
-// It goes just below the ground's level, or above that if the mark is in the way.
-fn ground_label(finding: Finding, foot: Point, mark: Point?) -> Html {
-  var place = foot.plus(at(16.0, 16.0))
+// `length` is in pixels.
+fn Tower.jib(self, length: F64) -> Html {
+  style = if @is_too_tall { "jib tall" } else { "jib" }
+  svg.path(style, [@top, at(@top.x + length, @top.y), @top.plus(at(0.0, 6.0))])
+}
+
+// A dotted line from the mast across to the bar, and down to its distance on the ruler.
+fn Tower.guide(self) -> Html {
+  corner = @bar?.place else panic("a view only follows a jib that sets a limit")
+  svg.path("guide", [at(@foot.x, corner.y), corner, at(corner.x, plot.high.y)])
+}
+
+// The ground's label, and any bar with the height that it allows.
+fn Tower.marks(self, unit: Unit, units: Units) -> List<Html> {
+  bar = @bar else return [@ground_label(none)]
+  mark = bar.place.plus(at(16.0, -4.0))
+  room = size.x - mark.x  // The mark may run on into the margin beside the plot.
+  [
+    svg.path("rule", [bar.place.minus(at(10.0, 0.0)), bar.place.plus(at(12.0, 0.0))]),
+    @ground_label(mark),
+    fitted("key", mark, "{figures.limit(bar.allowed, unit, units)} allowed", room),
+  ]
+}
+
+// It goes just below the foot, or above that if the mark is in the way.
+fn Tower.ground_label(self, mark: Point?) -> Html {
+  var place = @foot.plus(at(16.0, 16.0))
   if mark is some(taken) and (taken.y - place.y).abs() < line_height {
-    place.y = min(foot.y - 4.0, taken.y - line_height)
+    place.y = min(@foot.y - 4.0, taken.y - line_height)
   }
 
-  svg.text("elevation", place, "ground at {plain(finding.obstacle.ground)}")
+  svg.text("elevation", place, "ground at {plain(@ground)}")
 }
 
 // A tower's two legs, and the braces between them.

@@ -70,7 +70,8 @@ test "the first of equal surfaces is named, and allows no more than any of them 
 fn check_tied_stretch(seed: u32) {
   var rng = random.new(seed)
   field = tied_field(edit rng)
-  runs = Transect.through(field, field.obstacles[0].place).governing()
+  place = field.obstacles[0].place
+  runs = Transect.from_runway(field, field.nearest_runway(place), place).governing()
 
   // The shelf is over the ground between the runway and the slope.
   expect runs.map(run => run.surface) == [4, 0]

@@ -1,16 +1,14 @@
 // A transect is a straight line over the ground, through an obstacle, with the surfaces above it.
 // A side view shows one.
-import ./airfield { Airfield, Finding }
+import ./airfield { Airfield, Runway }
 import ./geometry { Point }
 import ./measures { Level }
+import ./swings { Swing }
 import ./verdicts
 
-// What distances are measured from. A transect from a mast follows its jib.
-pub type Start = runway(Size) | mast(direction: Point, reach: F64)
-
 pub data Transect {
-  start: Start,
-  distance: F64,  // from the start to the place that sets the limit
+  direction: Point,
+  distance: F64,  // along it, to the place that sets the limit
   samples: List<Sample>,
 }
 
@@ -18,26 +16,9 @@ pub data Sample { along: F64, levels: List<Level?> }
 
 const steps = 500
 
-pub fn Transect.of(field: Airfield, finding: Finding) -> Transect {
-  mast = finding.obstacle.place
-  (some(place), some(swing)) = (field.limiting_place(finding), finding.obstacle.swing())
-    else return Transect.through(field, mast)
-
-  // It shows the jib's length again behind the mast and beyond the tip.
-  direction = place.minus(mast).unit()
-  distance = place.distance(mast)
-  Transect {
-    start: :mast(direction, swing.reach),
-    distance,
-    samples: samples_along(field, place, direction, distance, -swing.reach, 3.0 * swing.reach),
-  }
-}
-
-// The transect starts at the nearest point of a runway's centre line, and passes through the place.
-pub fn Transect.through(field: Airfield, place: Point) -> Transect {
-  runway = field.runways.find_min_by(runway => runway.centre_line().distance(place))
-    else panic("an airfield has a runway")
-  centre_line = field.runways[runway].centre_line()
+// It passes through the place, and is measured from the nearest point of the runway's centre line.
+pub fn Transect.from_runway(field: Airfield, runway: Runway, place: Point) -> Transect {
+  centre_line = runway.centre_line()
   away = place.minus(centre_line.nearest(place))
   distance = away.length()
 
@@ -50,7 +31,17 @@ pub fn Transect.through(field: Airfield, place: Point) -> Transect {
 
   length = max(distance * 1.4, centre_line.length() / 4.0)
   samples = samples_along(field, place, direction, distance, 0.0, length)
-  Transect { start: :runway(runway), distance, samples }
+  Transect { direction, distance, samples }
+}
+
+// It passes through a place in the swing, and is measured from the mast.
+pub fn Transect.along_jib(field: Airfield, swing: Swing, place: Point) -> Transect {
+  direction = place.minus(swing.mast).unit()
+  distance = place.distance(swing.mast)
+
+  // It shows the jib's length again behind the mast and beyond the tip.
+  samples = samples_along(field, place, direction, distance, -swing.reach, 3.0 * swing.reach)
+  Transect { direction, distance, samples }
 }
 
 // `place` is at `distance` along the transect, and the samples cover `length` from about `first`.

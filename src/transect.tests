@@ -4,7 +4,7 @@ import ./samples { marlow }
 test "a transect holds the very levels that its obstacle was judged by" {
   field = reading.read_airfield(marlow)
   for place in field.obstacles.map(obstacle => obstacle.place) + [Point { x: 0.0, y: 0.0 }] {
-    transect = Transect.through(field, place)
+    transect = Transect.from_runway(field, field.nearest_runway(place), place)
     own = transect.samples.filter(sample => sample.along == transect.distance)
     expect own.map(sample => sample.levels) == [field.levels_at(place)]
   }
@@ -12,9 +12,11 @@ test "a transect holds the very levels that its obstacle was judged by" {
 
 test "a transect to the ridge passes under a strip, a ramp, its side, the shelf and the cone" {
   field = reading.read_airfield(marlow)
-  transect = Transect.through(field, field.obstacles[3].place)
+  ridge = field.obstacles[3].place
+  runway = field.nearest_runway(ridge)
+  transect = Transect.from_runway(field, runway, ridge)
   runs = transect.governing()
-  expect transect.start == :runway(1) and transect.distance.is_near(5028.916, 0.001)
+  expect runway.name == "14/32" and transect.distance.is_near(5028.916, 0.001)
   expect runs.map(run => field.surfaces[run.surface].name[..])
     == ["Strip 14/32", "Approach 32", "Transitional 14/32", "Inner horizontal", "Conical"]
 
