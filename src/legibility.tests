@@ -1,61 +1,13 @@
 // Sets the words of a finished sheet in Arial, and checks that a reader could see them all.
 import random { Rng }
+import ./arial { clashes, inked }
 import ./figures { Units }
-import ./geometry { Point, Window }
 import ./measures { plain }
-import ./printout { Mark, blur }
+import ./printout { Panel, blur }
 import ./reading
-import ./samples { marlow, rising_field, usual_surfaces }
+import ./samples { crane_at, level_field, marlow, rising_field, shelf_at, usual_surfaces }
 import ./sheet
 import ./side_view
-
-// From the space to the tilde, in thousandths of the font's size.
-const plain_widths = [
-  278, 278, 355, 556, 556, 889, 667, 191, 333, 333, 389, 584, 278, 333, 278, 278, 556, 556, 556,
-  556, 556, 556, 556, 556, 556, 556, 278, 278, 584, 584, 584, 556, 1015, 667, 667, 722, 722, 667,
-  611, 778, 722, 278, 500, 667, 556, 833, 722, 778, 667, 778, 722, 667, 611, 722, 667, 944, 667,
-  667, 611, 278, 278, 278, 469, 556, 333, 556, 556, 500, 556, 556, 278, 556, 556, 222, 222, 500,
-  222, 833, 556, 556, 556, 556, 333, 500, 278, 556, 500, 722, 500, 500, 500, 334, 260, 334, 584,
-]
-
-const bold_widths = [
-  278, 333, 474, 556, 556, 889, 722, 238, 333, 333, 389, 584, 278, 333, 278, 278, 556, 556, 556,
-  556, 556, 556, 556, 556, 556, 556, 333, 333, 584, 584, 584, 611, 975, 722, 722, 722, 722, 667,
-  611, 778, 722, 278, 556, 722, 611, 833, 722, 778, 667, 778, 722, 667, 611, 722, 667, 944, 667,
-  667, 611, 333, 278, 333, 584, 556, 333, 556, 611, 556, 611, 556, 333, 611, 611, 278, 278, 556,
-  278, 889, 611, 611, 611, 611, 389, 556, 333, 611, 556, 778, 556, 556, 500, 389, 280, 389, 584,
-]
-
-// The paper that a text's letters cover. A Chinese character is square.
-fn inked(text: Mark) -> Window {
-  is_small = text.matches("axis") or text.matches("elevation")
-  font = if text.matches("name") { 14.0 } else if is_small { 10.0 } else { 12.0 }
-  is_bold = ["name", "number", "outcome", "key"].any(style => text.matches(style))
-  widths = if is_bold { bold_widths } else { plain_widths }
-  thousandths = text.words.char_list().sum(char => widths.get(Int(char) - 32) else 1000)
-  width = F64(thousandths) / 1000.0 * font * text.squeeze
-  before = if text.matches("right") { 1.0 } else if text.matches("centred") { 0.5 } else { 0.0 }
-  low = text.place().plus(Point { x: -width * before, y: 4.0 - 0.8 * font })
-  Window { low, high: low.plus(Point { x: width, y: font }) }
-}
-
-fn is_before(one: Window, other: Window) -> Bool {
-  one.high.x <= other.low.x or one.high.y <= other.low.y
-}
-
-// The words of each pair of texts that overlap.
-fn clashes(texts: [Mark]) -> List<(Text, Text)> {
-  boxes = texts.map(text => inked(text))
-  var found = List<(Text, Text)>()
-  for later, box in boxes {
-    for earlier, other in boxes[..later] {
-      if is_before(box, other) or is_before(other, box) { continue }
-      found.push((texts[earlier].words, texts[later].words))
-    }
-  }
-
-  found
-}
 
 // Each view has its name, its ground and any allowed height. All of its words are apart, and
 // within the view.
@@ -139,13 +91,6 @@ test "no words in any side view are hidden, or outside the view" (seed: u32, uni
   check_words(wordy_field(edit rng), units)
 }
 
-test "no name in the legend runs into the next entry, however wide its letters" {
-  name = each("W", "O", "起").repeat(each(8, 20, 45))
-  field = reading.read_airfield(marlow.replace("Strip 08/26", name))
-  entries = printout.read(sheet.draw(field, [], 1000)).around_each("rect.area")
-  expect clashes(entries.flat_map(entry => entry.all("text"))) == []
-}
-
 test "a name of any length is squeezed to fit, and never to nothing" {
   name = "W".repeat(each(23_000, 100_000))
   check_words(
@@ -163,4 +108,75 @@ test "the axis's top number stays clear of the words above the plot" {
       "jib": \{"reach": 60}}
     """)
   check_words(rising_field(usual_surfaces, cranes.join(", ")), :own)
+}
+
+// A heading ends by the plot's right edge, which is this far into the view.
+const heading_width: F64 = 530.0
+
+fn read_sheet(source: Str, units: Units) -> Panel {
+  field = samples.read(source)
+  printout.read(sheet.draw(field, field.findings(), 1000, units))
+}
+
+// How far right of its view's left edge some words end, on a sheet that has just one view.
+fn right_end(whole: Panel, words: Str) -> F64 {
+  [view] = whole.around_each("rect.earth") else panic("there should be one view")
+  [text] =
+    view.all("text").filter(mark => mark.words == words) else panic("{words} should appear once")
+  inked(text).high.x - view.only("rect.badge").box().low.x
+}
+
+test "a crane's words are squeezed into its view, even if they're all wide letters" {
+  name = each("W", "m", "O", "b", "起").repeat(200)
+  source = crane_at(1000, 300, `"reach": 60`).replace("Crane", name).replace("Sides", name)
+  whole = read_sheet(source, :own)
+  reason = "It stands 30 m with a jib of 60 m, and {name} allows 28 m."
+
+  // The remedy is short, so it isn't squeezed.
+  expect whole.all("text").filter(text => text.squeeze != 1.0).map(text => text.words)
+    == [name, reason]
+  expect right_end(whole, name) <= heading_width
+  expect right_end(whole, reason) <= heading_width
+}
+
+test "in both units, a mast's words are squeezed into its view too" {
+  name = each("W", "b", "起").repeat(each(30, 200))
+  source = level_field(usual_surfaces.replace("Sides", name), """
+    \{"name": "{name}!", "x": 1000, "y": 300, "ground": 100, "height": 30}
+    """)
+  whole = read_sheet(source, :both)
+  expect right_end(whole, "{name}!") <= heading_width
+  expect right_end(whole, "It stands 30 m, and {name} allows 40 m (131 ft).") <= heading_width
+}
+
+test "the mark in both units stays within its view, however long its figures" {
+  (elevation, ground, words) = each(
+    (130, 100, "30 m (98 ft) allowed"),
+    (100_000, -100_000, "200000 m (656167 ft) allowed"),
+    (-100_000, 100_000, "-200000 m (-656168 ft) allowed"),
+  )
+
+  source = level_field(shelf_at(elevation), """
+    \{"name": "Mast", "x": 1000, "y": 2000, "ground": {ground}, "height": 30}
+    """)
+  expect right_end(read_sheet(source, :both), words) <= side_view.size.x
+}
+
+test "no entry in the legend is drawn over another" {
+  least_gap = 30.0
+  entries = read_sheet(marlow, :own).around_each("rect.area")
+  for index, entry in entries {
+    corner = entry.marks[0].place()
+    for earlier in entries[..index] {
+      [sample, _, name] = earlier.marks else panic("an entry has three parts")
+      expect sample.box().high.y < corner.y or inked(name).high.x + least_gap < corner.x
+    }
+  }
+}
+
+test "no name in the legend runs into the next entry, however wide its letters" {
+  name = each("W", "O", "起").repeat(each(8, 20, 45))
+  field = reading.read_airfield(marlow.replace("Strip 08/26", name))
+  entries = printout.read(sheet.draw(field, [], 1000)).around_each("rect.area")
+  expect clashes(entries.flat_map(entry => entry.all("text"))) == []
 }

@@ -198,3 +198,9 @@ pub fn fan_field(x: Int, y: Int) -> Text {
       \{"kind": "cone", "name": "Cone", "around": "Shelf", "slope": "5%", "width": 1000}]}
     """
 }
+
+pub fn crane_at(x: Int, y: Int, jib: Str) -> Text {
+  level_field(usual_surfaces, """
+    \{"name": "Crane", "x": {x}, "y": {y}, "ground": 100, "height": 30, "jib": \{{jib}}}
+    """)
+}

@@ -31,18 +31,6 @@ test "the heading gives the airfield's name, its unit and the tally" {
   ]
 }
 
-test "no entry in the legend is drawn over another" {
-  entries = read_back(marlow).around_each("rect.area")
-  for index, entry in entries {
-    corner = entry.marks[0].place()
-    for earlier in entries[..index] {
-      [sample, _, name] = earlier.marks else panic("an entry has three parts")
-      end_of_name = name.place().x + labels.size_of(name.words).x
-      expect sample.box().high.y < corner.y or end_of_name < corner.x
-    }
-  }
-}
-
 // The tests that read a sheet back take these for granted.
 test "the stylesheet fills an area with its colour, and anchors text where it's placed" {
   stylesheet = read_back(marlow).stylesheet

@@ -9,9 +9,8 @@ import ./model { Roof }
 import ./printout { Entry, Panel, Ruler, between, blur, number }
 import ./reading
 import ./report
-import ./samples { Site, level_field, marlow, usual_surfaces }
+import ./samples { Site, crane_at, marlow }
 import ./sheet
-import ./side_view
 
 data View {
   panel: Panel,
@@ -392,12 +391,6 @@ test "a view that runs right along a ramp's edge, or touches only its corner, re
   check_random_cranes(each(3_313_845_980, 2_622_056_904))
 }
 
-fn crane_at(x: Int, y: Int, jib: Str) -> Text {
-  level_field(usual_surfaces, """
-    \{"name": "Crane", "x": {x}, "y": {y}, "ground": 100, "height": 30, "jib": \{{jib}}}
-    """)
-}
-
 fn limit_caption(source: Str) -> Text? {
   check_views(source)
   field = samples.read(source)
@@ -436,23 +429,6 @@ test "a jib that changes neither the surface nor the allowed height leaves the v
   expect limit_caption(crane_at(x, y, jib)) is none
 }
 
-// The widths are Arial's, in thousandths of the font's size, and a Chinese character is square.
-test "a crane's words are squeezed into its view, even if they're all wide letters" {
-  (letter, plain_width, bold_width) =
-    each(("W", 944, 944), ("m", 833, 889), ("O", 778, 778), ("b", 556, 611), ("起", 1000, 1000))
-  name = letter.repeat(200)
-  source = crane_at(1000, 300, `"reach": 60`).replace("Crane", name).replace("Sides", name)
-  field = reading.read_airfield(source)
-  drawing = sheet.draw(field, field.findings(), 1000)
-  [for_name, for_reason] = drawing.split_text(" scale(")
-      .list()[1..]
-      .map(rest => { number(rest.cut(' ').0) })
-    else panic("the name and the reason should be squeezed, and not the remedy")
-
-  expect for_name * 14.0 * F64(200 * bold_width) / 1000.0 <= 530.0
-  expect for_reason * 12.0 * F64(200 * plain_width) / 1000.0 <= 530.0
-}
-
 test "any side view reads true in both units" (seed: u32, has_jibs: Bool) {
   set_time_limit(120s)
   var rng = random.new(seed)
@@ -463,44 +439,4 @@ test "any side view reads true in both units" (seed: u32, has_jibs: Bool) {
   }
 
   check_views(source, seed, :both)
-}
-
-// How far right of its view's left edge some words end, given their width before any squeeze.
-fn right_end(drawing: Str, words: Str, width: F64) -> F64 {
-  [before, _] =
-    drawing.split_text(">{words}</text>").list() else panic("{words} should appear once")
-  line = before.cut_last('\n').1 else panic("a sheet has many lines")
-  squeeze = number(between(line, "scale(", " ") else "1")
-  start = between(line, "translate(", " ") else between(line, " x='", "'") else panic("{line}")
-  number(start) + squeeze * width
-}
-
-test "in both units, a mast's words are squeezed into its view too" {
-  (letter, plain_width, bold_width) = each(("W", 944, 944), ("b", 556, 611), ("起", 1000, 1000))
-  name = letter.repeat(each(30, 200))
-  field = reading.read_airfield(level_field(usual_surfaces.replace("Sides", name), """
-    \{"name": "{name}!", "x": 1000, "y": 300, "ground": 100, "height": 30}
-    """))
-  drawing = sheet.draw(field, field.findings(), 1000, :both)
-  letters = F64(name.char_count())
-  expect right_end(drawing, "{name}!", 14.0 * (letters * F64(bold_width) + 333.0) / 1000.0) <= 530.0
-
-  // In Arial, the rest of the reason is 17.2 times as wide as the font's size.
-  reason = "It stands 30 m, and {name} allows 40 m (131 ft)."
-  expect right_end(drawing, reason, 12.0 * (letters * F64(plain_width) / 1000.0 + 17.2)) <= 530.0
-}
-
-// The widths are those of bold Arial, in pixels.
-test "the mark in both units stays within its view, however long its figures" {
-  (elevation, ground, words, width) = each(
-    (130, 100, "30 m (98 ft) allowed", 110.7),
-    (100_000, -100_000, "200000 m (656167 ft) allowed", 164.1),
-    (-100_000, 100_000, "-200000 m (-656168 ft) allowed", 172.1),
-  )
-
-  field = reading.read_airfield(level_field(samples.shelf_at(elevation), """
-    \{"name": "Mast", "x": 1000, "y": 2000, "ground": {ground}, "height": 30}
-    """))
-  drawing = sheet.draw(field, field.findings(), 1000, :both)
-  expect right_end(drawing, words, width) <= side_view.size.x
 }
