@@ -72,20 +72,3 @@ fn along(path: [Point], distance: F64) -> Turned {
 
   panic("the distance is less than the path's length")
 }
-
-// Enough room for some text, with a margin unless its letters are wide.
-pub fn size_of(words: Str) -> Point {
-  at(max(F64(words.char_count()) * 6.5 + 8.0, greatest_width(words)), 16.0)
-}
-
-// At least the width of some text in the sheet's 12-pixel font, even in bold.
-pub fn greatest_width(words: Str) -> F64 { words.char_list().sum(char => ems(char)) * 12.0 }
-
-table ems(char: Char) -> F64 {
-  ' ' or '.' or ',' or 'i' or 'j' or 'l' => 0.28
-  'f' or 't' or 'r' or 'I' or ':' or '/' => 0.39
-  'm' or 'w' or 'M' or 'W' or '%' or '@' => 1.02
-  'A'..='Z' or '&'                       => 0.78
-  '!'..='~'                              => 0.62
-  else                                   => 1.25
-}

@@ -7,6 +7,7 @@ import ./labels { Room }
 import ./measures
 import ./plan { Plan }
 import ./svg
+import ./typography { label_size }
 
 // A surface's letter on the maps and in the legend: A to Z, and then AA, AB and so on.
 pub fn letter(surface: Size) -> Text {
@@ -34,7 +35,7 @@ pub fn label(map: Plan, field: Airfield, findings: [Finding], detail: Window?) -
       continue
     }
 
-    for spot in room.reserve_along(map.on_page(contour.path), labels.size_of(words)) {
+    for spot in room.reserve_along(map.on_page(contour.path), label_size(words)) {
       drawn.push(svg.turned(spot.centre, spot.direction, centred("elevation", at(0.0, 0.0), words)))
     }
   }
@@ -71,7 +72,7 @@ fn obstacles(map: Plan, findings: [Finding], edit room: Room) -> List<Html> {
   leaders + numbers + dots.reversed()
 }
 
-pub fn badge_size(number: Str) -> Point { at(labels.size_of(number).x + 4.0, 18.0) }
+pub fn badge_size(number: Str) -> Point { at(label_size(number).x + 4.0, 18.0) }
 
 pub fn badge(style: Str, centre: Point, number: Str) -> List<Html> {
   [
@@ -87,7 +88,7 @@ fn runway_ends(map: Plan, field: Airfield, edit room: Room) -> List<Html> {
       end = map.frame.to_page(runway.ends[index].place)
       outward = end.minus(map.frame.to_page(runway.ends[1 - index].place)).unit()
       centre = end.plus(outward.times(16.0))
-      if room.reserve(Window.centred(centre, labels.size_of(name))) {
+      if room.reserve(Window.centred(centre, label_size(name))) {
         drawn.push(centred("key", centre, name))
       }
     }
@@ -140,7 +141,7 @@ fn is_in_detail(place: Point, detail: Window?) -> Bool {
 }
 
 fn inside(map: Plan, spots: [(Point, F64)], words: Str, edit room: Room) -> Html? {
-  size = labels.size_of(words)
+  size = label_size(words)
   for (spot, clearance) in spots {
     centre = map.frame.to_page(spot)
     if clearance >= size.x / 3.0 + 2.0 and room.reserve(Window.centred(centre, size)) {
@@ -154,7 +155,7 @@ fn inside(map: Plan, spots: [(Point, F64)], words: Str, edit room: Room) -> Html
 // A label with a line that leads to its place.
 fn beside(map: Plan, place: Point, words: Str, edit room: Room) -> List<Html> {
   anchor = map.frame.to_page(place)
-  centre = room.reserve_near(anchor, labels.size_of(words)) else return []
+  centre = room.reserve_near(anchor, label_size(words)) else return []
   [svg.path("leader", [anchor, centre]), centred("key", centre, words)]
 }
 

@@ -4,14 +4,13 @@ import ./airfield { Airfield, Finding }
 import ./figures { Units }
 import ./frame
 import ./geometry { Window, at }
-import ./labels
 import ./lettering
 import ./plan { Plan }
 import ./report
 import ./side_view
 import ./svg
+import ./typography { label_size }
 
-const style: Html = embed "style.html"
 const margin: F64 = 70.0
 
 data Page { parts: List<Html> = [], height: F64 = 30.0 }
@@ -46,7 +45,7 @@ fn Page.add_side_views(edit self, field: Airfield, findings: [Finding], units: U
 
 // Each entry is a sample and its meaning.
 fn Page.add_legend(edit self, entries: [(List<Html>, Text)]) {
-  widest = entries.map(entry => labels.size_of(entry.1).x).max() else return
+  widest = entries.map(entry => label_size(entry.1).x).max() else return
   columns = (frame.width / (widest + 44.0)).to_int_clamped(1, 6)
   for row in entries.chunks(columns) {
     var content = List<Html>()
@@ -116,7 +115,7 @@ pub fn draw(field: Airfield, findings: [Finding], interval: Int?, units: Units =
   paper = svg.rectangle("paper", Window { low: at(0.0, 0.0), high: size })
   document: Html = """
     <svg xmlns="http://www.w3.org/2000/svg" width="{width}" height="{height}" viewBox="0 0 {width} {height}">
-    {style}{paper}{page.parts}</svg>
+    {svg.stylesheet}{paper}{page.parts}</svg>
 
     """
   document.xml()

@@ -4,19 +4,16 @@ import markup
 import ./airfield { Airfield, Finding, Obstacle, Unit }
 import ./figures { Units }
 import ./geometry { Point, Window, at }
-import ./labels
 import ./lettering
 import ./measures { Amount, Elevation, float, plain }
 import ./report
-import ./transect { Run, Transect }
 import ./svg
 import ./swings { Swing }
+import ./transect { Run, Transect }
+import ./typography { fitted, label_size, line_height }
 
 pub const size = at(560.0, 350.0)
 const plot = Window { low: at(36.0, 70.0), high: at(530.0, 296.0) }
-
-// Words whose baselines are this far apart don't touch, even with their white outlines.
-const line_height: F64 = 15.0
 
 pub fn draw(field: Airfield, index: Size, finding: Finding, units: Units) -> List<Html> {
   view = match (finding.obstacle.swing(), field.limiting_place(finding)) {
@@ -71,7 +68,7 @@ fn heading(field: Airfield, index: Size, finding: Finding, units: Units) -> List
   badge_width = lettering.badge_size("{index + 1}").x
   var drawn = lettering.badge(style, at(badge_width / 2.0, 14.0), "{index + 1}")
   start = at(badge_width + 6.0, 19.0)
-  drawn.push(fitted("name", start, finding.obstacle.name, plot.high.x - start.x, name_font))
+  drawn.push(fitted("name", start, finding.obstacle.name, plot.high.x - start.x, :name))
   drawn.push(svg.text("{style} outcome", at(0.0, 40.0), report.outcome(field, finding, units)))
   reason = report.reason(field, finding, units)
   notes: List<(F64, Text)> = match report.remedy(field, finding, units) {
@@ -82,18 +79,6 @@ fn heading(field: Airfield, index: Size, finding: Finding, units: Units) -> List
   for (y, words) in notes { drawn.push(fitted("note", at(0.0, y), words, plot.high.x)) }
 
   drawn
-}
-
-// These are at least the sizes that style.html gives, as multiples of the usual one.
-const name_font: F64 = 1.2
-const axis_font: F64 = 10.0 / 12.0
-
-// Words that might be wider than `room` are squeezed toward their place, so that none is cut off.
-fn fitted(style: Str, place: Point, words: Str, room: F64, font: F64 = 1.0) -> Html {
-  width = labels.greatest_width(words) * font
-  if width <= room { return svg.text(style, place, words) }
-  line = svg.text(style, at(0.0, 0.0), words)
-  "<g transform='translate({svg.pixels(place.x)} {svg.pixels(place.y)}) scale({to_figures(room / width, 3)} 1)'>{line}</g>\n"
 }
 
 // The distances and elevations that the plot spans.
@@ -148,7 +133,7 @@ fn Axes.surfaces(self, field: Airfield, transect: Transect) -> List<Html> {
     lines.push(svg.path("step", edge))
 
     names = [field.surfaces[run.surface].name, lettering.letter(run.surface)]
-    name = names.first_where(words => labels.size_of(words).x <= right.x - left.x) else continue
+    name = names.first_where(words => label_size(words).x <= right.x - left.x) else continue
     lines.push(svg.text("key centred", at((left.x + right.x) / 2.0, plot.low.y + 15.0), name))
   }
 
@@ -185,7 +170,7 @@ fn Axes.rulers(self, parts_per_unit: Int) -> List<Html> {
     left = @to_page(at(@range.low.x, F64(elevation)))
     drawn.push(svg.path("grid", [left, at(plot.high.x, left.y)]))
     end = left.plus(at(-5.0, 3.5))
-    drawn.push(fitted("axis right", end, "{elevation}", end.x, axis_font))
+    drawn.push(fitted("axis right", end, "{elevation}", end.x, :axis))
   }
 
   parts = F64(parts_per_unit)
@@ -202,9 +187,9 @@ fn Axes.rulers(self, parts_per_unit: Int) -> List<Html> {
 
 // `start` names what the distances are measured from.
 fn Axes.caption(self, start: Str, unit: Unit) -> Html {
-  stretch = to_figures(@scale().y / @scale().x, 2)
+  stretch = svg.to_figures(@scale().y / @scale().x, 2)
   words = "Elevation against distance from {start}, in {unit.name}. Heights are drawn ×{stretch}."
-  fitted("axis", at(plot.low.x, plot.high.y + 30.0), words, plot.size().x, axis_font)
+  fitted("axis", at(plot.low.x, plot.high.y + 30.0), words, plot.size().x, :axis)
 }
 
 fn limit_caption(transect: Transect, unit: Unit) -> Html {
@@ -218,12 +203,6 @@ fn three_places(number: F64) -> Text { number.to_fixed(3).without_trailing_zeros
 
 fn bearing(direction: Point) -> Text {
   three_places((direction.x.atan2(direction.y).to_degrees().round_to(3) + 360.0) % 360.0)
-}
-
-// With one decimal place, or as many more as it takes to show `count` figures.
-fn to_figures(number: F64, count: Int) -> Text {
-  leading = number.log10().floor().to_int() else panic("a scale is positive")
-  number.to_fixed(max(count - 1 - leading, 1))
 }
 
 // An obstacle's places on the page. One that's outside all the surfaces has no bar.

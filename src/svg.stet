@@ -3,7 +3,15 @@ import markup
 import ./geometry { Point, Window }
 import ./verdicts { Verdict }
 
+pub const stylesheet: Html = embed "style.html"
+
 pub fn pixels(number: F64) -> Text { number.to_fixed(2).without_trailing_zeros() }
+
+// With one decimal place, or as many more as it takes to show `count` figures.
+pub fn to_figures(number: F64, count: Int) -> Text {
+  leading = number.log10().floor().to_int() else panic("a scale is positive")
+  number.to_fixed(max(count - 1 - leading, 1))
+}
 
 pub fn polyline(points: [Point]) -> Text {
   "M" + points.map(point => "{pixels(point.x)} {pixels(point.y)}").join("L")
@@ -49,6 +57,12 @@ pub fn group(offset: Point, content: [Html]) -> Html {
 pub fn turned(place: Point, direction: Point, content: Html) -> Html {
   degrees = direction.y.atan2(direction.x).to_degrees().to_fixed(1)
   "<g transform='translate({pixels(place.x)} {pixels(place.y)}) rotate({degrees})'>{content}</g>\n"
+}
+
+// Moves the content's origin to `place`, and narrows it to this fraction of its width.
+pub fn squeezed(place: Point, fraction: F64, content: Html) -> Html {
+  scale = to_figures(fraction, 3)
+  "<g transform='translate({pixels(place.x)} {pixels(place.y)}) scale({scale} 1)'>{content}</g>\n"
 }
 
 // The style that gives a surface its colour. style.html has one for each of these numbers.
