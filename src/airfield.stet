@@ -183,6 +183,16 @@ pub fn Airfield.findings(self) -> List<Finding> {
   })
 }
 
+// The positions of the findings that are too tall, and of the others, each in the file's order.
+pub fn split_too_tall(findings: [Finding]) -> (List<Int>, List<Int>) {
+  var too_tall = List<Int>(), others = List<Int>()
+  for index, finding in findings {
+    if finding.verdict is :too_tall(_, _) { too_tall.push(index) } else { others.push(index) }
+  }
+
+  (too_tall, others)
+}
+
 // A place in a crane's swing that sets its limit. Returns none if the mast alone would be allowed
 // the same height by the same surface.
 pub fn Airfield.limiting_place(self, finding: Finding) -> Point? {

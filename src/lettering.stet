@@ -48,17 +48,15 @@ fn centred(style: Str, centre: Point, words: Str) -> Html {
 }
 
 // Each obstacle is a dot at its place, and a number beside that unless the spot is too crowded.
-// Those that are too tall get their numbers first, and their dots are drawn on top.
+// Those that are too tall get their numbers first, and their dots are drawn last, and so on top.
 fn obstacles(map: Plan, findings: [Finding], edit room: Room) -> List<Html> {
   for finding in findings {
     _ = room.reserve(Window.centred(map.frame.to_page(finding.obstacle.place), at(8.0, 8.0)))
   }
 
-  order = List
-    .filled_by(findings.size, index => index)
-    .sorted_by(index => findings[index].verdict is not :too_tall(_, _))
+  (too_tall, others) = airfield.split_too_tall(findings)
   var leaders = List<Html>(), numbers = List<Html>(), dots = List<Html>()
-  for index in order {
+  for index in too_tall + others {
     finding = findings[index]
     if not map.frame.ground.has(finding.obstacle.place) { continue }
     spot = map.frame.to_page(finding.obstacle.place)

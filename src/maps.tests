@@ -615,6 +615,15 @@ test "any crane's swing is drawn to scale, in its verdict's colour" (seed: u32) 
   drawn.check_legend()
 }
 
+test "the swing of a crane that's too tall is drawn over the others" {
+  cranes = [9, 90, 10].map(height => """
+    \{"name": "Crane {height}", "x": 1000, "y": 1500, "ground": 100, "height": {height},
+      "jib": \{"reach": 60}}
+    """)
+  whole = Drawn(level_field(usual_surfaces, cranes.join(", "))).charts[0]
+  expect whole.panel.all("swing").last()?.words == "Swing of 2. Crane 90"
+}
+
 test "a far crane is on the overview if its jib reaches a surface, and not if it's turned away" {
   (bearings, dots) = each((`"from": 170, "to": 190`, 1), (`"from": 270, "to": 90`, 0))
   drawn = Drawn(level_field(usual_surfaces, """

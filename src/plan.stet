@@ -68,13 +68,11 @@ fn Plan.areas(self, field: Airfield) -> List<Html> {
 }
 
 // These are only outlines, and come before the other lines, so that they hide nothing. Those that
-// are too tall are on top.
+// are too tall are drawn last, and so on top.
 fn Plan.swings(self, findings: [Finding]) -> List<Html> {
-  order = List
-    .filled_by(findings.size, index => index)
-    .sorted_by(index => findings[index].verdict is :too_tall(_, _))
+  (too_tall, others) = airfield.split_too_tall(findings)
   var drawn = List<Html>()
-  for index in order {
+  for index in others + too_tall {
     finding = findings[index]
     swing = finding.obstacle.swing() else continue
     if @frame.ground.nearest(swing.mast).distance(swing.mast) > swing.reach { continue }
