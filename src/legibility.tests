@@ -177,6 +177,6 @@ test "no entry in the legend is drawn over another" {
 test "no name in the legend runs into the next entry, however wide its letters" {
   name = each("W", "O", "起").repeat(each(8, 20, 45))
   field = reading.read_airfield(marlow.replace("Strip 08/26", name))
-  entries = printout.read(sheet.draw(field, [], 1000)).around_each("rect.area")
+  entries = printout.read(sheet.draw(field, [], 1000, :own)).around_each("rect.area")
   expect clashes(entries.flat_map(entry => entry.all("text"))) == []
 }

@@ -45,7 +45,7 @@ data Drawn { written: Form, sheet: Panel, charts: List<Chart>, verdicts: List<Ve
 
 fn Drawn.new(source: Str, interval: Int? = none) -> Drawn {
   Site { written, field } = Site(source)
-  whole = printout.read(sheet.draw(field, field.findings(), interval))
+  whole = printout.read(sheet.draw(field, field.findings(), interval, :own))
   Drawn {
     written,
     sheet: whole,

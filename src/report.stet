@@ -90,7 +90,7 @@ pub fn summary(findings: [Finding]) -> Text {
   "{total}: {clear} clear, {too_tall} too tall, {outside} outside"
 }
 
-pub fn report(field: Airfield, findings: [Finding], units: Units = :own) -> Text {
+pub fn report(field: Airfield, findings: [Finding], units: Units) -> Text {
   // It has those lines and the summary, and nothing else.
   claim if findings.is_empty() {
     result == "{summary(findings)}\n"

@@ -93,7 +93,7 @@ fn swing_legend(field: Airfield) -> List<(List<Html>, Text)> {
 
 // Fails if the interval is too fine. The overview comes first and shows every surface whole, so the
 // smallest interval that it accepts does for the close-up too.
-pub fn draw(field: Airfield, findings: [Finding], interval: Int?, units: Units = :own) -> Text {
+pub fn draw(field: Airfield, findings: [Finding], interval: Int?, units: Units) -> Text {
   var page = Page {}
   page.add(title(field, findings), 76.0)
   whole = plan.survey(field, frame.overview(field), interval)

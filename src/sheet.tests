@@ -11,14 +11,14 @@ test "any airfield can be drawn, with an obstacle anywhere" (seed: u32) {
   place =
     at(F64(rng.between(-3, 3)), F64(rng.between(-3, 3))).times([0.0, 150.0, 9000.0][rng.below(3)])
   field.obstacles.push(Obstacle { name: "Mast", place, ground: 20, height: 0 })
-  drawing = draw(field, field.findings(), none)
+  drawing = draw(field, field.findings(), none, :own)
   expect drawing.count(">Mast</text>") == 1
   expect not drawing.contains("NaN") and not drawing.contains("inf")
 }
 
 fn read_back(source: Str) -> printout.Panel {
   field = reading.read_airfield(source)
-  printout.read(draw(field, field.findings(), none))
+  printout.read(draw(field, field.findings(), none, :own))
 }
 
 test "the heading gives the airfield's name, its unit and the tally" {

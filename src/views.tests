@@ -367,7 +367,7 @@ fn pad_with_crane(distance: Int, height: Int) -> Text {
 
 test "a view that squeezes heights says by how much" {
   field = reading.read_airfield(pad_with_crane(15, 150))
-  stretch = between(sheet.draw(field, field.findings(), none), "drawn ×", ".<")
+  stretch = between(sheet.draw(field, field.findings(), none, :own), "drawn ×", ".<")
 
   // 226 pixels for 213 m of height, against 494 for 21 m of distance.
   expect stretch == "0.045"
@@ -394,7 +394,7 @@ test "a view that runs right along a ramp's edge, or touches only its corner, re
 fn limit_caption(source: Str) -> Text? {
   check_views(source)
   field = samples.read(source)
-  between(sheet.draw(field, field.findings(), 1000), "The limit is set ", "<")
+  between(sheet.draw(field, field.findings(), 1000, :own), "The limit is set ", "<")
 }
 
 test "a view follows the jib to where the limit is set, however long or short the jib" {
