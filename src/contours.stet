@@ -11,6 +11,11 @@ pub fn elevation_range(lowest: Envelope) -> (F64, F64)? {
   (try ranges.map(range => range.0).min(), try ranges.map(range => range.1).max())
 }
 
+// Neighbouring cells each work out the end that their pieces share, and a gentle slope magnifies
+// the difference. The grid that joins them has to be much coarser than that, or its lines would
+// often part the two. This is normally a thousandth of a unit, which is still too fine to see.
+const grain_in_slacks: F64 = 1000.0
+
 pub fn contours(lowest: Envelope, interval: Int) -> List<Contour> {
   require interval > 0
 
@@ -28,7 +33,7 @@ pub fn contours(lowest: Envelope, interval: Int) -> List<Contour> {
 
   var traced = List<Contour>()
   for elevation in pieces.keys().sorted() {
-    for path in join(pieces[elevation], lowest.slack * 1000.0) {
+    for path in join(pieces[elevation], lowest.slack * grain_in_slacks) {
       traced.push(Contour { elevation, path })
     }
   }

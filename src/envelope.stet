@@ -116,10 +116,15 @@ fn Envelope.collect(edit self, zone: Zone, cell: [Point]) {
   }
 }
 
+// A border can be a slack away from where two roofs truly meet, and slopes of 1000% then differ
+// there by up to 20 slacks. So it takes well over that to make a step. This is normally still just
+// a tenth of the 0.001 by which the file's elevations can differ.
+const step_in_slacks: F64 = 100.0
+
 fn Envelope.add_border(edit self, line: Segment, near: Roof?, far: Roof?) {
   if line.length() <= @slack or (near is none and far is none) { return }
   (some(one), some(other)) = (near, far) else return @borders.push(Border { line, is_step: true })
-  is_step = one.elevation.minus(other.elevation).at(line.middle()).abs() > @slack * 100.0
+  is_step = one.elevation.minus(other.elevation).at(line.middle()).abs() > @slack * step_in_slacks
   only_one_slopes = one.elevation.is_sloping() != other.elevation.is_sloping()
   if is_step or only_one_slopes or one.surface != other.surface {
     @borders.push(Border { line, is_step })

@@ -126,6 +126,11 @@ fn Swing.corners_along(self, bound: Plane, others: [Plane]) -> List<Point> {
 // A circle that overlaps an edge by no more than this only touches it, but for rounding.
 const graze: F64 = 0.000_000_001
 
+// How far a place may slide along an edge to a corner. A place that's within a millionth of both
+// edges is within this of the corner, unless that's sharper than about a tenth of a degree. With no
+// limit, edges that are nearly parallel could carry the place far out of the swing.
+const max_slide: F64 = 0.001
+
 // A place that's a hair outside a facet counts as under it, but the plane can be lower there than
 // the facet ever is. And a circle that touches an edge is within a hair of it for some way
 // downhill. Either could cost a whole unit that a longer jib or a wider swing got back. So this
@@ -138,7 +143,7 @@ fn Swing.settled(self, place: Point, facet: Facet) -> Point {
     moved = bound.nearest(if only_touches { @mast } else { moved })
 
     // At a sharp corner that takes it back over the other edge, so it slides to the corner.
-    slide = bound.gradient.turned_left().times(0.001)
+    slide = bound.gradient.turned_left().times(max_slide)
     for other in facet.bounds[..index] {
       if other.at(moved) >= 0.0 { continue }
       moved = other.crossing(Segment { from: moved.minus(slide), to: moved.plus(slide) }) else moved
